@@ -65,3 +65,8 @@ fn each_and_all<T: Copy>(choices: [T]) -> List<T?> {
   options.push(none)
   options
 }
+
+// Whether the group names a species, a perch and a day.
+pub fn Group.axes(self) -> (Bool, Bool, Bool) {
+  (@species is not none, @perch is not none, @day is not none)
+}

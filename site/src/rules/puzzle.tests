@@ -1,0 +1,26 @@
+import ./table { Group }
+
+const shape = Shape { species: 2, perches: 2, days: 2 }
+const answer: List<Count> = [2, 1, 0, 4, 3, 1, 5, 1]
+const yellow = Tally.total(Group { species: :yellow, day: :monday }, 3)
+
+fn single_counts() -> List<Tally> {
+  List.filled_by(8, i => Tally.total(shape.cells()[i].group(), answer[i]))
+}
+
+test "a tally is withheld only while the rest determine the table" {
+  singles = single_counts()
+  var puzzle = Puzzle.of(shape, singles + [yellow], answer, 2) else panic("it was refused")
+  puzzle.withhold(singles[0])
+  expect puzzle.tallies == singles[1..] + [yellow]
+  puzzle.withhold(singles[1])
+  puzzle.withhold(yellow)
+  expect puzzle.tallies == singles[1..] + [yellow]
+}
+
+test "there's no puzzle with a false tally, or too few" {
+  off_by_one = Tally.total(Group {}, 18)
+  expect Puzzle.of(shape, single_counts() + [Tally.total(Group {}, 17)], answer, 2) is not none
+  expect Puzzle.of(shape, single_counts() + [off_by_one], answer, 2) is none
+  expect Puzzle.of(shape, single_counts()[1..], answer, 2) is none
+}
