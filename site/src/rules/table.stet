@@ -35,6 +35,11 @@ pub fn Group.cell(self) -> Cell? {
   Cell { species: try @species, perch: try @perch, day: try @day }
 }
 
+// Whether the group names a species, a perch and a day.
+pub fn Group.axes(self) -> (Bool, Bool, Bool) {
+  (@species is not none, @perch is not none, @day is not none)
+}
+
 pub fn Cell.group(self) -> Group { Group { species: @species, perch: @perch, day: @day } }
 
 // How many of the species, perches and days a table uses. It always uses the first ones.
@@ -44,6 +49,12 @@ pub data Shape { species: Int, perches: Int, days: Int }
 pub fn Shape.all_species(self) -> List<Species> { Species.all[..@species] }
 pub fn Shape.all_perches(self) -> List<Perch> { Perch.all[..@perches] }
 pub fn Shape.all_days(self) -> List<Day> { Day.all[..@days] }
+
+pub fn Shape.has(self, group: Group) -> Bool {
+  (group.species is not some(species) or Int(species) < @species)
+    and (group.perch is not some(perch) or Int(perch) < @perches)
+    and (group.day is not some(day) or Int(day) < @days)
+}
 
 // Every group, including those of one cell and the one of the whole table.
 pub fn Shape.groups(self) -> List<Group> {
@@ -64,9 +75,4 @@ fn each_and_all<T: Copy>(choices: [T]) -> List<T?> {
   var options = choices.map(choice => some(choice))
   options.push(none)
   options
-}
-
-// Whether the group names a species, a perch and a day.
-pub fn Group.axes(self) -> (Bool, Bool, Bool) {
-  (@species is not none, @perch is not none, @day is not none)
 }
