@@ -1,0 +1,57 @@
+// Who took each tally, and how it's put into words.
+import ./table { Group }
+import ./tally { Tally }
+
+pub table Sailor | title: Str      | habit: Str {
+  cook           | "Cook"          | "totaled species"
+  lookout        | "Lookout"       | "totaled perches"
+  bosun          | "Bosun"         | "followed one species on one perch, across the days"
+  captain        | "Captain"       | "counted every bird aboard"
+  radio          | "Radio officer" | "photographed single counts"
+  cadet          | "Cadet"         | "compared species"
+  mate           | "Mate"          | "compared perches"
+  engineer       | "Engineer"      | "compared days"
+}
+
+pub fn counter_of(group: Group) -> Sailor {
+  match group.axes() {
+    (true, true, true) => :radio
+    (true, true, false) => :bosun
+    (true, false, _) => :cook
+    (false, true, _) => :lookout
+    (false, false, _) => :captain
+  }
+}
+
+pub fn author_of(tally: Tally) -> Sailor {
+  match tally {
+    :total(group, _) => counter_of(group)
+    :more(larger, smaller) if larger.species != smaller.species => :cadet
+    :more(larger, smaller) if larger.perch != smaller.perch => :mate
+    :more(..) => :engineer
+  }
+}
+
+fn which(group: Group) -> Str { group.species?.plural else "birds" }
+
+fn place(group: Group) -> Str { group.perch?.phrase else "aboard" }
+
+fn when(group: Group) -> Text {
+  if group.day is some(day) { "on {day.label}" } else { "over all days" }
+}
+
+fn capitalized(text: Str) -> Text { text[..1].upper_ascii() + text[1..] }
+
+// Gives a name such as "Redstarts on the crane on Monday".
+pub fn name_of(group: Group) -> Text { capitalized("{which(group)} {place(group)} {when(group)}") }
+
+pub fn sentence_for(tally: Tally) -> Text {
+  match tally {
+    :total(group, birds) => "{name_of(group)}: {birds}."
+    :more(a, b) => match author_of(tally) {
+      :cadet => "More {which(a)} than {which(b)} {place(a)} {when(a)}."
+      :mate => "More {which(a)} {place(a)} than {place(b)} {when(a)}."
+      else => "More {which(a)} {place(a)} {when(a)} than {when(b)}."
+    }
+  }
+}
