@@ -1,7 +1,7 @@
 // A set of tallies that determines its table. No other kind of Puzzle can be made.
 import ./search { Search }
-import ./table { Cell, Shape }
-import ./tally { Count, Tally, completes, fits }
+import ./table { Cell, Group, Shape }
+import ./tally { Count, Tally, Total, completes, fits }
 
 pub type Puzzle {
   pub readonly shape: Shape,
@@ -45,6 +45,15 @@ pub fn Puzzle.withhold(edit self, tally: Tally) {
 
   rest = @tallies.filter(other => other != tally)
   if leads_to(@answer, rest, @cells, @reach) { @tallies = rest }
+}
+
+// Returns none if the group's total is withheld.
+pub fn Puzzle.total_of(self, group: Group) -> Total? {
+  for tally in @tallies {
+    if tally is :total(counted, birds) and counted == group { return birds }
+  }
+
+  none
 }
 
 // Solves the table from nothing, and checks each step that the search proposes.

@@ -1,0 +1,14 @@
+import test_tabs { BrowserTab, css }
+
+// Reads one of the grids, a row at a time, with a dot for each spot that has no figure.
+pub fn grid(tab: BrowserTab, number: Int) -> List<Text> {
+  rows = ".grid:nth-of-type({number}) tbody tr"
+  List.filled_by(tab.count(css(rows)), row => {
+    spots = "{rows}:nth-child({row + 1}) td"
+    List
+      .filled_by(tab.count(css(spots)), column => {
+        tab.texts(css("{spots}:nth-of-type({column + 1}) .figure")).first() else "."
+      })
+      .join(" ")
+  })
+}

@@ -1,0 +1,45 @@
+import test_tabs { css, open_tab }
+import ../helpers { grid }
+
+with test_tabs
+
+test "each day has a grid, with the crew's totals at the ends of its lines" {
+  tab = open_tab("/")
+  expect tab.texts(css("caption")) == ["Monday", "Tuesday", "All days"]
+  expect tab.texts(css(".sums th"))
+    == ["Rigging", "Cargo", "Crane", "All", "Yellow", "Redstart", "All"]
+  expect grid(tab, 1) == [". . 2 .", ". . . .", ". 5 . ."]
+  expect grid(tab, 2) == [". . . 5", ". . . .", ". . . 18"]
+  expect grid(tab, 3) == ["3 . . .", ". 8 6 .", "7 11 12 ."]
+}
+
+test "the same totals are there by species and by perch" {
+  tab = open_tab("/")
+  tab.click("By species")
+  expect tab.texts(css("caption")) == ["Yellow", "Redstart", "All species"]
+  expect grid(tab, 1) == [". . 2 .", ". . . 5", "3 . . ."]
+  expect grid(tab, 2) == [". . . .", ". . . .", ". 8 6 ."]
+  expect grid(tab, 3) == [". 5 . .", ". . . 18", "7 11 12 ."]
+  tab.click("By perch")
+  expect tab.texts(css("caption")) == ["Rigging", "Cargo", "Crane", "All perches"]
+  expect tab.texts(css(".sums th")) == ["Mon", "Tue", "All", "Yellow", "Redstart", "All"]
+  expect grid(tab, 2) == [". . .", ". . 8", "5 . 11"]
+  expect grid(tab, 4) == [". 5 .", ". . .", ". 18 ."]
+}
+
+test "selecting a total lights the counts that it adds up" {
+  tab = open_tab("/")
+  tab.click("Redstarts on the cargo over all days")
+  expect tab.count(css(".lit")) == 2
+  expect tab.count(css(".lit[aria-label^='Redstarts on the cargo']")) == 2
+}
+
+test "the arrows cross from grid to grid, and the cursor keeps its birds through a regrouping" {
+  tab = open_tab("/")
+  for key in ["up", "left", "down", "right", "right", "right", "right"] { tab.press(key) }
+  expect tab.is_focused("Redstarts in the rigging on Tuesday")
+  tab.click("By perch")
+  tab.press("left")
+  expect tab.texts(css("caption"))[0] == "Yellow"
+  expect tab.attribute(css(".spot.selected"), "aria-label") == "Redstarts in the rigging on Tuesday"
+}

@@ -1,0 +1,25 @@
+/* With no other class, a spot is a total that was withheld. */
+.spot {
+  position: relative;
+  display: grid;
+  place-items: center;
+  width: 100%;
+  height: calc(var(--tile-height) - 4px);
+  min-height: 0;
+  padding: 0;
+  border: 1px solid transparent;
+  border-radius: 7px;
+  background: color-mix(in srgb, var(--rule) 28%, transparent);
+  cursor: pointer;
+  transition: background-color 0.15s, box-shadow 0.15s;
+}
+
+.count { border-color: var(--edge); background: var(--tile-color) }
+.tallied { background: var(--sailor-tint); color: var(--sailor-ink) }
+.spot:hover { border-color: var(--foreground) }
+
+.figure { font: 700 1.1rem/1 var(--font-sans); font-variant-numeric: tabular-nums }
+.badge-icon { position: absolute; top: 2px; left: 2px; display: flex; font-size: 0.6rem; opacity: 0.75 }
+
+.lit { background: var(--lit) }
+.selected, .selected:focus-visible { outline: 2.5px solid var(--ring); outline-offset: 0 }
