@@ -1,5 +1,6 @@
 // Makes the puzzles. A voyage's route and number always give the same one, for everybody.
 import random
+import ./crew
 import ./puzzle { Puzzle }
 import ./table { Cell, Group, Shape }
 import ./tally { Count, Tally }
@@ -25,8 +26,16 @@ pub fn Voyage.puzzle(self) -> Puzzle {
   var rng = random.stream(@number, Int(@route))
   loop {
     puzzle = draw_puzzle(@route, edit rng)
-    if needs_overlaps(puzzle) { return puzzle }
+    if has_whole_crew(puzzle) and needs_overlaps(puzzle) { return puzzle }
   }
+}
+
+// Every voyage hears from the cook and the lookout, and from someone who only compared.
+fn has_whole_crew(puzzle: Puzzle) -> Bool {
+  authors = puzzle.tallies.map(crew.author_of)
+  authors.count(author => author == :cook) >= 2
+    and authors.count(author => author == :lookout) >= 2
+    and puzzle.tallies.any(tally => tally is :more(..))
 }
 
 // A puzzle that falls to one tally at a time is too dull to keep.

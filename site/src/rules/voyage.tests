@@ -59,10 +59,16 @@ test "trying every table finds only the answer" {
   expect tables_that_fit(puzzle.tallies, cells, []) == [answer]
 }
 
-test "every route withholds most totals, and has a comparison" {
+test "every route withholds most totals, and hears from the whole crew" {
   set_time_limit(120s)
   route = each(Route.harbor, Route.coast, Route.open_sea, Route.gale)
   puzzle = Voyage { route, number: each(1, 2, last_voyage) }.puzzle()
   expect puzzle.tallies.count(tally => tally is :total(..)) < route.shape.groups().size / 2
   expect puzzle.tallies.any(tally => tally is :more(..))
+  expect puzzle.tallies.any(
+    tally => tally is :total(Group { species: some(_), perch: none, .. }, _)
+  )
+  expect puzzle.tallies.any(
+    tally => tally is :total(Group { species: none, perch: some(_), .. }, _)
+  )
 }

@@ -8,23 +8,23 @@ test "each day has a grid, with the crew's totals at the ends of its lines" {
   expect tab.texts(css("caption")) == ["Monday", "Tuesday", "All days"]
   expect tab.texts(css(".sums th"))
     == ["Rigging", "Cargo", "Crane", "All", "Yellow", "Redstart", "All"]
-  expect grid(tab, 1) == [". . 2 .", ". . . .", ". 5 . ."]
-  expect grid(tab, 2) == [". . . 5", ". . . .", ". . . 18"]
-  expect grid(tab, 3) == ["3 . . .", ". 8 6 .", "7 11 12 ."]
+  expect grid(tab, 1) == [". . 4 .", "4 . . 9", "7 . . ."]
+  expect grid(tab, 2) == [". . . .", ". . . .", "3 3 2 ."]
+  expect grid(tab, 3) == [". . 5 .", ". . 4 11", ". . . 28"]
 }
 
 test "the same totals are there by species and by perch" {
   tab = open_tab("/")
   tab.click("By species")
   expect tab.texts(css("caption")) == ["Yellow", "Redstart", "All species"]
-  expect grid(tab, 1) == [". . 2 .", ". . . 5", "3 . . ."]
-  expect grid(tab, 2) == [". . . .", ". . . .", ". 8 6 ."]
-  expect grid(tab, 3) == [". 5 . .", ". . . 18", "7 11 12 ."]
+  expect grid(tab, 1) == [". . 4 .", ". . . .", ". . 5 ."]
+  expect grid(tab, 2) == ["4 . . 9", ". . . .", ". . 4 11"]
+  expect grid(tab, 3) == ["7 . . .", "3 3 2 .", ". . . 28"]
   tab.click("By perch")
   expect tab.texts(css("caption")) == ["Rigging", "Cargo", "Crane", "All perches"]
   expect tab.texts(css(".sums th")) == ["Mon", "Tue", "All", "Yellow", "Redstart", "All"]
-  expect grid(tab, 2) == [". . .", ". . 8", "5 . 11"]
-  expect grid(tab, 4) == [". 5 .", ". . .", ". 18 ."]
+  expect grid(tab, 3) == ["4 . 5", ". . 4", ". 2 ."]
+  expect grid(tab, 4) == [". . .", "9 . 11", ". . 28"]
 }
 
 test "selecting a total lights the counts that it adds up" {
