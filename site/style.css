@@ -10,6 +10,7 @@
   --tile-color: light-dark(#fff, #0e161e);
   --rule: light-dark(#d6cbb2, #37475a);
   --edge: light-dark(#9c917a, #64778d);
+  --ink: light-dark(#1d3f9c, #a9c4ff);
   --lit: light-dark(#ffeaa3, #5a4a14);
 }
 
@@ -46,7 +47,19 @@ main {
 
 main [role=tabpanel] { margin: 0; padding: 0 }
 
-.toolbar { display: flex; flex-wrap: wrap; align-items: center; justify-content: space-between; gap: 0.5rem 1rem }
+/* The keypad stays in reach while a small screen scrolls through the grids. */
+.desk {
+  position: sticky;
+  bottom: 0;
+  z-index: 1;
+  display: flex;
+  flex-wrap: wrap;
+  align-items: center;
+  justify-content: center;
+  gap: 0.3rem 1rem;
+  padding: 0.3rem 0;
+  background: var(--desk);
+}
 
 @media (prefers-reduced-motion: reduce) {
   *, ::before, ::after { animation: none !important; transition: none !important }

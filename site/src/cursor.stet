@@ -37,8 +37,10 @@ pub fn move(step: cells.Move) {
   )
   next = Position { grid: to.column / width, row: to.line, column: to.column % width }
   select(@grouping.group_at(shape, next))
-  Window.focus(id_of(@group))
+  focus()
 }
+
+pub fn focus() { Window.focus(id_of(@group)) }
 
 pub fn id_of(spot: Group) -> HtmlName {
   at = Grouping.day.position_of(game.puzzle.shape, spot)

@@ -12,3 +12,13 @@ pub fn grid(tab: BrowserTab, number: Int) -> List<Text> {
       .join(" ")
   })
 }
+
+// Selects a spot by its name, and types each of the digits.
+pub fn fill(tab: BrowserTab, name: Str, digits: Str) {
+  tab.click(name)
+  for digit in digits.chars { tab.press("{digit}") }
+}
+
+pub fn notes(tab: BrowserTab, name: Str) -> List<Text> {
+  tab.texts(css("[aria-label='{name}'] .notes i"))
+}

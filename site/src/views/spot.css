@@ -19,6 +19,10 @@
 .spot:hover { border-color: var(--foreground) }
 
 .figure { font: 700 1.1rem/1 var(--font-sans); font-variant-numeric: tabular-nums }
+.entry { color: var(--ink); font-size: 1.35rem }
+.jotting { color: var(--muted-foreground); font-style: italic; font-weight: 400 }
+.notes { display: flex; flex-wrap: wrap; justify-content: center; gap: 0 0.3em; color: var(--muted-foreground); font-size: 0.78rem; line-height: 1.1 }
+.crowded { font-size: 0.6rem }
 .badge-icon { position: absolute; top: 2px; left: 2px; display: flex; font-size: 0.6rem; opacity: 0.75 }
 
 .lit { background: var(--lit) }

@@ -2,7 +2,7 @@
 import ../cursor
 import ../game
 import ../rules/crew
-import ../rules/table { Group }
+import ../rules/table { Cell, Group }
 import ./labels { SailorIcon }
 
 pub view Spot(group: Group) {
@@ -24,6 +24,22 @@ pub view Spot(group: Group) {
     if @total is some(birds) {
       <span class="badge-icon"><SailorIcon sailor={crew.counter_of(group)}/></span>
       <b class="figure">"{birds}"</b>
+    } else if group.cell() is some(cell) {
+      <Writing cell={cell}/>
+    } else if game.sheet.jottings.get(group) is some(figure) {
+      <span class="figure jotting">"{figure}"</span>
     }
   </button>
+}
+
+view Writing(cell: Cell) {
+  live notes = game.sheet.notes_on(cell)
+
+  if game.sheet.entries.get(cell) is some(count) {
+    <b class="figure entry">"{count}"</b>
+  } else if not @notes.is_empty() {
+    <span class="notes" class.crowded={@notes.size > 6}>
+      for count in @notes { <i>"{count}"</i> }
+    </span>
+  }
 }

@@ -1,0 +1,72 @@
+import test_tabs { css, open_tab }
+import ./helpers { grid, notes, fill }
+
+with test_tabs
+
+const first = "Yellow warblers in the rigging on Monday"
+const photographed = "Yellow warblers on the crane on Monday"
+
+test "a count can be typed or tapped, replaced and erased" {
+  tab = open_tab("/")
+  tab.press("7")
+  tab.click("Redstarts on the cargo on Tuesday")
+  tab.click("0")
+  expect grid(tab, 1)[0] == "7 . 4 ." and grid(tab, 2)[1] == ". 0 . ."
+  tab.click("Erase")
+  fill(tab, first, "3")
+  expect grid(tab, 1)[0] == "3 . 4 ." and grid(tab, 2)[1] == ". . . ."
+  tab.press("delete")
+  expect grid(tab, 1)[0] == ". . 4 ."
+}
+
+test "the crew's tallies can't be written over" {
+  tab = open_tab("/")
+  for name in [photographed, "Redstarts aboard on Monday"] {
+    fill(tab, name, "1")
+    tab.press("backspace")
+    expect tab.is_disabled("1")
+  }
+
+  expect grid(tab, 1) == [". . 4 .", "4 . . 9", "7 . . ."] and tab.is_disabled("Undo")
+}
+
+test "regrouping moves entries, notes and jottings with their birds, and changes none" {
+  tab = open_tab("/")
+  fill(tab, "Redstarts on the cargo on Monday", "2")
+  fill(tab, "Birds in the rigging over all days", "10")
+  tab.click("Notes")
+  fill(tab, "Yellow warblers on the crane on Tuesday", "510")
+  by_day = [grid(tab, 1), grid(tab, 2), grid(tab, 3)]
+
+  tab.press("g")
+  expect grid(tab, 2)[0] == "4 2 . 9" and grid(tab, 3)[2] == "10 . . 28"
+  expect notes(tab, "Yellow warblers on the crane on Tuesday") == ["0", "1", "5"]
+  tab.press("g")
+  expect grid(tab, 2)[1] == "2 . ." and grid(tab, 1)[2] == "7 3 10"
+  expect tab.is_focused("Yellow warblers on the crane on Tuesday")
+  tab.press("g")
+  expect [grid(tab, 1), grid(tab, 2), grid(tab, 3)] == by_day
+  expect notes(tab, "Yellow warblers on the crane on Tuesday") == ["0", "1", "5"]
+  expect tab.count(css(".notes")) == 1
+}
+
+test "undo goes back one real change at a time, even past starting over" {
+  tab = open_tab("/")
+  fill(tab, first, "133")
+  tab.click("By perch")
+  tab.click("By day")
+  tab.click("Start over")
+  expect grid(tab, 1)[0] == ". . 4 ." and tab.is_disabled("Start over")
+  tab.click("Undo")
+  expect grid(tab, 1)[0] == "3 . 4 ."
+  tab.press("control+z")
+  expect grid(tab, 1)[0] == "1 . 4 ."
+  tab.click("Redo")
+  expect grid(tab, 1)[0] == "3 . 4 ."
+}
+
+test "a browser's own shortcut isn't taken for a count" {
+  tab = open_tab("/")
+  tab.press("control+1")
+  expect grid(tab, 1)[0] == ". . 4 ."
+}

@@ -1,0 +1,53 @@
+// The keyboard.
+import extra/data_table/cells
+import widgets/shortcuts { Command }
+import ./cursor
+import ./game
+import ./rules/layout { Grouping }
+import ./rules/tally { Count }
+
+pub type Action = pencil | erase | regroup | undo | redo
+
+pub const commands: List<Command<Action>> = [
+  Command { id: :pencil, label: "Switch between ink and pencil notes", keys: "n" },
+  Command { id: :erase, label: "Erase", keys: "backspace" },
+  Command { id: :regroup, label: "Regroup the grids", keys: "g" },
+  Command { id: :undo, label: "Undo", keys: "mod+z" },
+  Command { id: :redo, label: "Redo", keys: "mod+shift+z" },
+]
+
+// These habits work too, but the help doesn't list them.
+const synonyms: List<Command<Action>> = [
+  Command { id: :erase, label: "Erase", keys: "delete" },
+  Command { id: :redo, label: "Redo", keys: "mod+y" },
+]
+
+var listener = shortcuts.Listener()
+
+pub fn press(event: KeyEvent) {
+  if event.in_text_field { return }
+  if @listener.press(event, commands + synonyms) is some(chosen) { return run(chosen) }
+  if event.ctrl or event.meta or event.alt { return }
+
+  if event.key.parse_digits(10) is some(number) and Count.of(number) is some(digit) {
+    if not event.repeat { game.write(cursor.group, digit) }
+  } else if is_arrow(event) and cells.move_for(event.key, false, false) is some(move) {
+    event.prevent_default()
+    cursor.move(move)
+  }
+}
+
+pub fn is_arrow(event: KeyEvent) -> Bool { event.key.starts_with("Arrow") }
+
+fn run(chosen: Action) {
+  match chosen {
+    :pencil => game.toggle_pencil()
+    :erase => game.erase(cursor.group)
+    :regroup => {
+      cursor.regroup(Grouping.all[(Int(cursor.grouping) + 1) % Grouping.all.size])
+      cursor.focus()
+    }
+    :undo => game.step_back()
+    :redo => game.step_forward()
+  }
+}

@@ -1,0 +1,77 @@
+// The toolbar above the grids, and the keypad below them.
+import icons { Icon }
+import widgets/tabs
+import ../cursor
+import ../game
+import ../keys
+import ../rules/layout { Grouping }
+import ../rules/sheet { Sheet }
+
+pub view Toolbar() {
+  <div class="toolbar">
+    // The tabs keep the arrow keys to themselves.
+    <div on.keydown={if keys.is_arrow(event) { event.stop_propagation() }}>
+      <tabs.Tabs
+        id="grouping"
+        aria-label="Grouping"
+        items={Grouping.all}
+        selected={cursor.grouping}
+        on.select={cursor.regroup(value)}
+      >
+        view label(grouping) { {grouping.label} }
+      </tabs.Tabs>
+    </div>
+    <div class="tools">
+      <Tool
+        label="Undo"
+        icon={icons.undo_2}
+        disabled={not game.history.can_undo()}
+        on.click={game.step_back()}
+      />
+      <Tool
+        label="Redo"
+        icon={icons.redo_2}
+        disabled={not game.history.can_redo()}
+        on.click={game.step_forward()}
+      />
+      <Tool
+        label="Start over"
+        icon={icons.trash_2}
+        disabled={game.sheet == Sheet()}
+        on.click={game.start_over()}
+      />
+    </div>
+  </div>
+}
+
+pub view Tool(label: Str, icon: icons.Drawing, ...button) {
+  <button class="ghost icon" aria-label={label} data-tip={label} ...><Icon name={icon}/></button>
+}
+
+pub view Keypad() {
+  live is_locked = not game.can_write(cursor.group)
+
+  <div class="keypad" class.pencil={game.is_pencil} role="group" aria-label="Keypad">
+    for digit in 0..=9 {
+      <button class="digit" disabled={@is_locked} on.click={game.write(cursor.group, digit)}>
+        "{digit}"
+      </button>
+    }
+    <button
+      aria-label="Erase"
+      data-tip="Erase"
+      disabled={@is_locked}
+      on.click={game.erase(cursor.group)}
+    >
+      <Icon name={icons.eraser}/>
+    </button>
+    <button
+      aria-label="Notes"
+      data-tip="Pencil in the counts that might fit"
+      aria-pressed={game.is_pencil}
+      on.click={game.toggle_pencil()}
+    >
+      <Icon name={icons.pencil}/><span>"Notes"</span>
+    </button>
+  </div>
+}
