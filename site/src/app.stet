@@ -3,6 +3,7 @@ import widgets/tabs
 import widgets/tooltips
 import ./keys
 import ./views/board { Board }
+import ./views/caption { Caption }
 import ./views/controls { Keypad, Toolbar }
 
 view Page() {
@@ -11,7 +12,7 @@ view Page() {
     <main>
       <Toolbar/>
       <tabs.Panel id="grouping"><Board/></tabs.Panel>
-      <div class="desk"><Keypad/></div>
+      <div class="desk"><Caption/><Keypad/></div>
     </main>
     <tooltips.Tooltips/>
   </div>

@@ -20,10 +20,14 @@
 
 .figure { font: 700 1.1rem/1 var(--font-sans); font-variant-numeric: tabular-nums }
 .entry { color: var(--ink); font-size: 1.35rem }
-.jotting { color: var(--muted-foreground); font-style: italic; font-weight: 400 }
+.jotting { color: var(--ink); font-style: italic; font-weight: 400 }
+.added-up { color: var(--muted-foreground); font-size: 0.9rem; font-weight: 400 }
 .notes { display: flex; flex-wrap: wrap; justify-content: center; gap: 0 0.3em; color: var(--muted-foreground); font-size: 0.78rem; line-height: 1.1 }
 .crowded { font-size: 0.6rem }
 .badge-icon { position: absolute; top: 2px; left: 2px; display: flex; font-size: 0.6rem; opacity: 0.75 }
+.remainder { position: absolute; right: 3px; bottom: 2px; display: flex; font-size: 0.66rem; font-weight: 600; line-height: 1 }
+.remainder :global(svg) { stroke-width: 3.5 }
 
+.broken { background: var(--destructive-fill); color: var(--destructive-foreground) }
 .lit { background: var(--lit) }
 .selected, .selected:focus-visible { outline: 2.5px solid var(--ring); outline-offset: 0 }

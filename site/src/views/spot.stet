@@ -1,43 +1,68 @@
 // One tile of a grid, which is a count or a total.
+import icons { Icon }
 import ../cursor
 import ../game
 import ../rules/crew
+import ../rules/reading { read_spot }
 import ../rules/table { Cell, Group }
+import ../rules/tally { Standing, Subtotal }
 import ./labels { SailorIcon }
 
 pub view Spot(group: Group) {
-  live total = game.puzzle.total_of(group)
+  live reading = read_spot(game.puzzle, game.known, group)
   live is_selected = cursor.group == group
 
   <button
     id={cursor.id_of(group)}
     class="plain spot"
     class.count={group.cell() is not none}
-    class.tallied={@total is not none}
+    class.tallied={@reading is :total(..) | :photograph(_)}
+    class.broken={@reading is :total(_, _, :broken)}
     class.selected={@is_selected}
     class.lit={group.cell() is some(cell) and cursor.group.has(cell) and not @is_selected}
     data-sailor={crew.counter_of(group).name}
     aria-label={crew.name_of(group)}
+    aria-description={@reading.sentence(group)}
     tabindex={if @is_selected { 0 } else { -1 }}
     on.click={cursor.select(group)}
   >
-    if @total is some(birds) {
-      <span class="badge-icon"><SailorIcon sailor={crew.counter_of(group)}/></span>
-      <b class="figure">"{birds}"</b>
-    } else if group.cell() is some(cell) {
-      <Writing cell={cell}/>
-    } else if game.sheet.jottings.get(group) is some(figure) {
-      <span class="figure jotting">"{figure}"</span>
+    match @reading {
+      :count(some(count)) => <b class="figure entry">"{count}"</b>
+      :count(none) => if group.cell() is some(cell) { <Notes cell={cell}/> }
+      :photograph(birds) => <Tallied group={group} birds={birds}/>
+      :total(birds, so_far, standing) => {
+        <Tallied group={group} birds={birds}/>
+        <Remainder birds={birds} so_far={so_far} standing={standing}/>
+      }
+      :withheld(so_far) => if game.sheet.jottings.get(group) is some(figure) {
+        <span class="figure jotting">"{figure}"</span>
+      } else if so_far.blanks == 0 {
+        <span class="figure added-up">"{so_far.birds}"</span>
+      }
     }
   </button>
 }
 
-view Writing(cell: Cell) {
+view Tallied(group: Group, birds: Int) {
+  <span class="badge-icon"><SailorIcon sailor={crew.counter_of(group)}/></span>
+  <b class="figure">"{birds}"</b>
+}
+
+// The corner of a total has a tick, a cross, or how many of its birds are still to be placed.
+view Remainder(birds: Int, so_far: Subtotal, standing: Standing) {
+  <span class="remainder" data-standing={standing.name}>
+    match standing {
+      :met => <Icon name={icons.check}/>
+      :broken => <Icon name={icons.x}/>
+      :open => if so_far.birds > 0 { "{birds - so_far.birds}" }
+    }
+  </span>
+}
+
+view Notes(cell: Cell) {
   live notes = game.sheet.notes_on(cell)
 
-  if game.sheet.entries.get(cell) is some(count) {
-    <b class="figure entry">"{count}"</b>
-  } else if not @notes.is_empty() {
+  if not @notes.is_empty() {
     <span class="notes" class.crowded={@notes.size > 6}>
       for count in @notes { <i>"{count}"</i> }
     </span>
