@@ -11,6 +11,9 @@
   --rule: light-dark(#d6cbb2, #37475a);
   --edge: light-dark(#9c917a, #64778d);
   --ink: light-dark(#1d3f9c, #a9c4ff);
+  --added: light-dark(#d99a06, #f0c040);
+  --subtracted: light-dark(#2f7fc4, #6db4f2);
+  --fewer: light-dark(#c3e0fb, #1d4468);
   --lit: light-dark(#ffeaa3, #5a4a14);
 }
 
@@ -60,6 +63,10 @@ main [role=tabpanel] { margin: 0; padding: 0 }
   padding: 0.3rem 0;
   background: var(--desk);
 }
+
+.panels { display: grid; grid-template-columns: repeat(auto-fit, minmax(min(100%, 28rem), 1fr)); align-items: start; gap: 0.75rem }
+.panel { padding: 0.75rem 1rem; border: 1px solid var(--rule); border-radius: 12px; background: var(--paper) }
+.panel h2 { margin: 0 0 0.35rem; font-size: 1.1rem }
 
 @media (prefers-reduced-motion: reduce) {
   *, ::before, ::after { animation: none !important; transition: none !important }

@@ -5,6 +5,7 @@ import ./keys
 import ./views/board { Board }
 import ./views/caption { Caption }
 import ./views/controls { Keypad, Toolbar }
+import ./views/remarks { Remarks }
 
 view Page() {
   <div class="page" on.keydown={keys.press(event)}>
@@ -13,6 +14,7 @@ view Page() {
       <Toolbar/>
       <tabs.Panel id="grouping"><Board/></tabs.Panel>
       <div class="desk"><Caption/><Keypad/></div>
+      <div class="panels"><Remarks/></div>
     </main>
     <tooltips.Tooltips/>
   </div>

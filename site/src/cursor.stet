@@ -4,6 +4,8 @@ import extra/data_table/cells
 import ./game
 import ./rules/layout { Grouping, Position }
 import ./rules/table { Group }
+import ./rules/tally { Tally }
+import ./rules/working { Term }
 
 pub var grouping = Grouping.day
 
@@ -11,6 +13,10 @@ pub var grouping = Grouping.day
 pub var last_grouping = Grouping.day
 
 var selected: Group? = none
+
+// A tally is lit on the grids while the pointer is on it, or once it's been pressed.
+var pointed: Tally? = none
+pub var pinned: Tally? = none
 
 pub live group = if @selected is some(selected) and game.puzzle.shape.has(selected) {
   selected
@@ -22,7 +28,24 @@ pub fn regroup(chosen: Grouping) {
   if chosen != @grouping { (@last_grouping, @grouping) = (@grouping, chosen) }
 }
 
-pub fn select(chosen: Group) { @selected = chosen }
+pub fn select(chosen: Group) { (@selected, @pinned) = (chosen, none) }
+
+pub fn point_at(tally: Tally?) { @pointed = tally }
+
+pub fn toggle_pin(tally: Tally) {
+  @pinned = if @pinned == tally { none } else { tally }
+}
+
+// It's 1 for a cell of the total that's in view, or of a comparison's larger side, and -1 for a
+// cell of the smaller side.
+pub fn light_on(spot: Group) -> Int {
+  cell = spot.cell() else return 0
+  if (if @pointed is none { @pinned } else { @pointed }) is some(tally) {
+    return Term { sign: 1, tally }.weight(cell)
+  }
+
+  if spot != @group and @group.has(cell) { 1 } else { 0 }
+}
 
 // The keys treat the grids as one wide sheet, side by side.
 pub fn move(step: cells.Move) {

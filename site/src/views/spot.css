@@ -30,4 +30,5 @@
 
 .broken { background: var(--destructive-fill); color: var(--destructive-foreground) }
 .lit { background: var(--lit) }
+.fewer { border-radius: 1rem; background: var(--fewer) }
 .selected, .selected:focus-visible { outline: 2.5px solid var(--ring); outline-offset: 0 }

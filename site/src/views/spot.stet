@@ -19,7 +19,8 @@ pub view Spot(group: Group) {
     class.tallied={@reading is :total(..) | :photograph(_)}
     class.broken={@reading is :total(_, _, :broken)}
     class.selected={@is_selected}
-    class.lit={group.cell() is some(cell) and cursor.group.has(cell) and not @is_selected}
+    class.lit={cursor.light_on(group) > 0}
+    class.fewer={cursor.light_on(group) < 0}
     data-sailor={crew.counter_of(group).name}
     aria-label={crew.name_of(group)}
     aria-description={@reading.sentence(group)}

@@ -1,0 +1,27 @@
+ul { display: grid; gap: 1px; margin: 0 -0.5rem; padding: 0; list-style: none }
+li { margin: 0 }
+
+.remark {
+  display: flex;
+  align-items: center;
+  gap: 0.6rem;
+  width: 100%;
+  min-height: 2.2rem;
+  padding: 0.2rem 0.5rem;
+  border-radius: 7px;
+  font-size: 0.88rem;
+  line-height: 1.25;
+  text-align: start;
+  white-space: normal;
+  cursor: pointer;
+}
+
+.related { box-shadow: inset 3px 0 var(--ring) }
+.remark:hover, .remark[aria-pressed=true] { background: var(--desk) }
+.author { display: flex; flex: none; align-items: center; gap: 0.3rem; width: 4.6rem; color: var(--muted-foreground); font-size: 0.75rem }
+.words { flex: 1 }
+.mark { display: flex }
+[data-standing=met] .words { color: var(--muted-foreground) }
+[data-standing=broken] .words { color: var(--destructive); font-weight: 600 }
+
+@container (width < 30rem) { .author { flex-direction: column; gap: 0; width: 2.6rem; font-size: 0.62rem } }

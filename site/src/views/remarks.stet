@@ -1,0 +1,51 @@
+// The tallies that have no number, and so no spot on the grids.
+import icons { Icon }
+import ../cursor
+import ../game
+import ../rules/crew
+import ../rules/tally { Tally }
+import ../rules/working { Term }
+import ./footprint { Footprint }
+import ./labels { SailorIcon }
+
+pub view Remarks() {
+  live remarks = game.puzzle.tallies
+    .filter(tally => tally is :more(..))
+    .sorted_by(tally => Int(crew.author_of(tally)))
+
+  <section class="panel remarks" aria-labelledby="remarks-title">
+    <h2 id="remarks-title">"Overheard in the mess"</h2>
+    <ul>
+      for tally in @remarks key tally { <li><Remark tally={tally}/></li> }
+    </ul>
+  </section>
+}
+
+view Remark(tally: Tally) {
+  live author = crew.author_of(tally)
+  live standing = tally.standing(game.puzzle.cells, game.known)
+  live term = Term { sign: 1, tally }
+
+  <button
+    class="plain remark"
+    class.related={cursor.group.cell() is some(cell) and @term.weight(cell) != 0}
+    data-standing={@standing.name}
+    aria-pressed={cursor.pinned == tally}
+    on.click={cursor.toggle_pin(tally)}
+    on.pointerenter={cursor.point_at(tally)}
+    on.pointerleave={cursor.point_at(none)}
+  >
+    <span class="author"><SailorIcon sailor={@author}/>{@author.title}</span>
+    <span class="words">{crew.sentence_for(tally)}</span>
+    match @standing {
+      :met => <span class="mark success" role="img" aria-label="Matches">
+        <Icon name={icons.check}/>
+      </span>
+      :broken => <span class="mark danger" role="img" aria-label="Doesn't match">
+        <Icon name={icons.x}/>
+      </span>
+      :open => {}
+    }
+    <Footprint terms={[@term]}/>
+  </button>
+}
