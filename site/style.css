@@ -25,19 +25,6 @@
 
 html, body { background: var(--desk) }
 
-.masthead {
-  display: flex;
-  flex-wrap: wrap;
-  align-items: center;
-  justify-content: space-between;
-  gap: 0.4rem 1rem;
-  padding: 0.45rem max(1rem, 50vw - 39rem);
-  background: var(--hull);
-  color: #f5efe0;
-}
-
-.masthead h1 { margin: 0; font-size: 1.35rem; font-weight: 600; color: inherit }
-
 main {
   container-type: inline-size;
   display: grid;

@@ -5,11 +5,12 @@ import ./keys
 import ./views/board { Board }
 import ./views/caption { Caption }
 import ./views/controls { Keypad, Toolbar }
+import ./views/masthead { Masthead }
 import ./views/remarks { Remarks }
 
 view Page() {
   <div class="page" on.keydown={keys.press(event)}>
-    <header class="masthead"><h1>"Warblers on the Cargo Deck"</h1></header>
+    <Masthead/>
     <main>
       <Toolbar/>
       <tabs.Panel id="grouping"><Board/></tabs.Panel>

@@ -24,6 +24,13 @@ pub live group = if @selected is some(selected) and game.puzzle.shape.has(select
   game.puzzle.cells[0].group()
 }
 
+task start_afresh {
+  restart on game.voyage
+
+  (@selected, @pointed, @pinned) = (none, none, none)
+  @last_grouping = @grouping
+}
+
 pub fn regroup(chosen: Grouping) {
   if chosen != @grouping { (@last_grouping, @grouping) = (@grouping, chosen) }
 }

@@ -1,23 +1,38 @@
 // The puzzle that's being played, and what the player has written on it.
+import storage
 import extra/undo
+import ./rules/logbook { Logbook }
 import ./rules/progress
 import ./rules/sheet { Sheet }
 import ./rules/table { Cell, Group }
 import ./rules/tally { Count }
-import ./rules/voyage { Voyage }
+import ./rules/voyage { Route, Voyage, VoyageNumber }
 
 type Change = enter(Cell, Count) | note(Cell, Count) | jot(Group, Count) | erase(Group) | clear
 
-pub var sheet = Sheet()
+// After another tab has written, an Undo here would erase its work.
+live logbook = storage.slot("warblers", Logbook(), on.outside_change: @history.clear())
+
 pub var history = undo.History<Sheet>.new()
 
 // Whether a digit is written as a note, in place of an entry.
 pub var is_pencil = false
 
-pub live voyage = Voyage { route: :harbor, number: 1 }
+pub live voyage = @logbook.value.voyage()
+pub live sheet = @logbook.value.sheet_of(@voyage)
 pub live puzzle = @voyage.puzzle()
 pub live known = progress.settled_counts(@puzzle, @sheet)
 pub live is_solved = progress.is_solved(@puzzle, @known)
+
+pub fn take_route(route: Route) { open(@logbook.value.latest_on(route)) }
+
+pub fn sail_to(number: VoyageNumber) { open(Voyage { ..@voyage, number }) }
+
+fn open(chosen: Voyage) {
+  if chosen == @voyage { return }
+  @logbook.change(it => it.open(chosen))
+  @history.clear()
+}
 
 // The crew's tallies can't be written over, and nor can a finished table.
 pub fn can_write(group: Group) -> Bool { not @is_solved and @puzzle.total_of(group) is none }
@@ -36,9 +51,15 @@ pub fn erase(group: Group) {
 
 pub fn start_over() { apply(:clear) }
 
-pub fn step_back() { @history.undo(edit @sheet) }
+pub fn step_back() {
+  var earlier = copy @sheet
+  if @history.undo(edit earlier) { save(earlier) }
+}
 
-pub fn step_forward() { @history.redo(edit @sheet) }
+pub fn step_forward() {
+  var later = copy @sheet
+  if @history.redo(edit later) { save(later) }
+}
 
 // A change that makes no difference isn't a step to undo.
 fn apply(change: Change) {
@@ -53,5 +74,10 @@ fn apply(change: Change) {
 
   if next == @sheet { return }
   @history.record(copy @sheet)
-  @sheet = next
+  save(next)
+}
+
+fn save(next: Sheet) {
+  current = @voyage
+  @logbook.change(it => it.keep(current, next))
 }

@@ -1,5 +1,6 @@
 // What the player has written. It's filed under the birds that it's about, and never under a
 // position, so no regrouping can change it.
+import json { Json }
 import ./table { Cell, Group }
 import ./tally { Count }
 
@@ -11,6 +12,8 @@ pub type Sheet {
   pub readonly notes: Map<Cell, List<Count>> = Map(),
   pub readonly jottings: Map<Group, Jotting> = Map(),
 }
+
+pub Sheet is Json
 
 pub fn Sheet.new() -> Sheet { Sheet {} }
 

@@ -1,5 +1,7 @@
 // The three-way table: its cells, and the groups of cells that a sailor might count together.
 
+import json { Json }
+
 pub table Species | label: Str  | plural: Str {
   yellow          | "Yellow"    | "yellow warblers"
   redstart        | "Redstart"  | "redstarts"
@@ -19,10 +21,10 @@ pub table Day | label: Str  | short: Str {
   wednesday   | "Wednesday" | "Wed"
 }
 
-pub data Cell { species: Species, perch: Perch, day: Day }
+pub data Cell is Json { species: Species, perch: Perch, day: Day }
 
 // A field that's none takes in everything along that axis, so `Group {}` is the whole table.
-pub data Group { species: Species? = none, perch: Perch? = none, day: Day? = none }
+pub data Group is Json { species: Species? = none, perch: Perch? = none, day: Day? = none }
 
 pub fn Group.has(self, cell: Cell) -> Bool {
   (@species is none or @species == cell.species)

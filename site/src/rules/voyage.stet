@@ -1,4 +1,5 @@
 // Makes the puzzles. A voyage's route and number always give the same one, for everybody.
+import json { Json }
 import random
 import ./crew
 import ./puzzle { Puzzle }
@@ -17,7 +18,7 @@ pub table Route | label: Str | shape: Shape                              | reach
 pub const last_voyage = 999
 
 pub type VoyageNumber = Int where 1 <= it <= last_voyage
-pub data Voyage { route: Route, number: VoyageNumber }
+pub data Voyage is Json { route: Route, number: VoyageNumber }
 
 // Each count is drawn from this list, so that most are small.
 const likely_counts: List<Count> = [0, 0, 0, 1, 1, 1, 1, 2, 2, 2, 2, 3, 3, 3, 4, 4, 5, 6]

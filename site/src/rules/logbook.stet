@@ -1,0 +1,34 @@
+// All that's saved: where the player is on each route, and the sheet of every voyage begun.
+import json { Json }
+import ./sheet { Sheet }
+import ./voyage { Route, Voyage, VoyageNumber }
+
+pub type Logbook {
+  route: Route = :harbor,
+  numbers: Map<Route, VoyageNumber> = Map(),
+  sheets: Map<Voyage, Sheet> = Map(),
+}
+
+pub Logbook is Json
+
+pub fn Logbook.new() -> Logbook { Logbook {} }
+
+// The voyage that was last open on a route.
+pub fn Logbook.latest_on(self, route: Route) -> Voyage {
+  Voyage { route, number: @numbers.get(route) else 1 }
+}
+
+pub fn Logbook.voyage(self) -> Voyage { @latest_on(@route) }
+
+pub fn Logbook.sheet_of(self, voyage: Voyage) -> Sheet { @sheets.get(voyage) else Sheet() }
+
+// Going to another voyage loses no work.
+pub fn Logbook.open(edit self, voyage: Voyage) {
+  claim @voyage() == voyage
+  claim identical(@sheets, old @sheets)
+
+  @route = voyage.route
+  @numbers[voyage.route] = voyage.number
+}
+
+pub fn Logbook.keep(edit self, voyage: Voyage, sheet: Sheet) { @sheets[voyage] = sheet }

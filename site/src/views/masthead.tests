@@ -1,0 +1,65 @@
+import test_tabs { css, open_tab }
+import ../helpers { fill, grid, notes }
+
+with test_tabs
+
+const first = "Yellow warblers in the rigging on Monday"
+
+test "work is kept through a reload, and while other voyages are open" {
+  tab = open_tab("/")
+  fill(tab, first, "3")
+  fill(tab, "Birds on the crane on Monday", "12")
+  tab.click("Notes")
+  fill(tab, "Redstarts on the cargo on Monday", "21")
+  tab.click("Next voyage")
+  expect tab.count(css(".entry")) == 0 and tab.is_disabled("Undo")
+  tab.click("Gale")
+  expect tab.count(css(".spot.count")) == 36 and tab.value("Voyage") == "1"
+
+  tab.reload()
+  expect tab.count(css(".spot.count")) == 36
+  tab.click("Harbor")
+  expect tab.value("Voyage") == "2"
+  tab.click("Previous voyage")
+  expect grid(tab, 1) == ["3 . 4 .", "4 . . 9", "7 . 12 ."] and tab.is_disabled("Previous voyage")
+  expect notes(tab, "Redstarts on the cargo on Monday") == ["1", "2"]
+}
+
+test "a voyage can be chosen by number, which isn't taken for a count" {
+  tab = open_tab("/")
+  tab.press_in("Voyage", "7")
+  expect tab.count(css(".entry")) == 0
+  tab.type("Voyage", "999")
+  tab.press("enter")
+  expect tab.is_disabled("Next voyage")
+  tab.type("Voyage", each("0", "1000", "gull", ""))
+  tab.press("enter")
+  tab.click(first)
+  expect tab.is_disabled("Next voyage") and tab.value("Voyage") == "999"
+}
+
+test "a smaller table doesn't leave the cursor or a pinned remark behind" {
+  tab = open_tab("/")
+  tab.click("Gale")
+  tab.click("Blackpolls on the crane on Wednesday")
+  tab.click(css("li:first-child .remark"))
+  tab.click("Harbor")
+  expect tab.texts(css(".caption strong")) == [first] and tab.count(css(".spot.lit")) == 0
+}
+
+test "two tabs share one sheet, and neither can undo the other's work" {
+  (one, other) = (open_tab("/"), open_tab("/"))
+  fill(one, first, "3")
+  fill(other, "Redstarts on the cargo on Monday", "2")
+  fill(one, "Redstarts on the crane on Monday", "1")
+  one.click("Undo")
+  expect one.is_disabled("Undo")
+  expect grid(one, 1) == ["3 . 4 .", "4 2 . 9", "7 . . ."] and grid(other, 1) == grid(one, 1)
+}
+
+test "a logbook that can't be read gives a fresh start" {
+  tab = open_tab("/")
+  tab.store(:local, "warblers", `{"route":"harbor","numbers":[["harbor",-4]]}`)
+  tab.reload()
+  expect tab.value("Voyage") == "1"
+}
