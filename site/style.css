@@ -53,7 +53,7 @@ main [role=tabpanel] { margin: 0; padding: 0 }
 
 .panels { display: grid; grid-template-columns: repeat(auto-fit, minmax(min(100%, 28rem), 1fr)); align-items: start; gap: 0.75rem }
 .panel { padding: 0.75rem 1rem; border: 1px solid var(--rule); border-radius: 12px; background: var(--paper) }
-.panel h2 { margin: 0 0 0.35rem; font-size: 1.1rem }
+.panel h2 { margin: 0 0 0.35rem; font: 600 1.15rem var(--font-heading) }
 
 @media (prefers-reduced-motion: reduce) {
   *, ::before, ::after { animation: none !important; transition: none !important }

@@ -5,12 +5,14 @@ import ./keys
 import ./views/board { Board }
 import ./views/caption { Caption }
 import ./views/controls { Keypad, Toolbar }
+import ./views/deck { Deck }
 import ./views/masthead { Masthead }
 import ./views/remarks { Remarks }
 
 view Page() {
   <div class="page" on.keydown={keys.press(event)}>
     <Masthead/>
+    <Deck/>
     <main>
       <Toolbar/>
       <tabs.Panel id="grouping"><Board/></tabs.Panel>

@@ -2,7 +2,7 @@
 .tools { display: flex; align-items: center; gap: 0.15rem }
 
 .keypad { display: flex; gap: 0.25rem }
-.keypad button { min-width: 2.5rem; height: 2.5rem; padding: 0 0.6rem; border-color: var(--edge); background: var(--tile-color); touch-action: manipulation }
+.keypad button { min-width: 2.5rem; height: 2.5rem; padding: 0 0.6rem; border: 1px solid var(--edge); background: var(--tile-color); touch-action: manipulation }
 .keypad button:enabled:hover { background: var(--lit) }
 .keypad .digit { color: var(--ink); font-size: 1.1rem; font-weight: 700 }
 .pencil .digit { border-style: dashed; color: var(--muted-foreground); font-size: 0.9rem; font-style: italic; font-weight: 400 }

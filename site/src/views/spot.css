@@ -1,5 +1,6 @@
 /* With no other class, a spot is a total that was withheld. */
 .spot {
+  container-type: inline-size;
   position: relative;
   display: grid;
   place-items: center;
@@ -32,3 +33,12 @@
 .lit { background: var(--lit) }
 .fewer { border-radius: 1rem; background: var(--fewer) }
 .selected, .selected:focus-visible { outline: 2.5px solid var(--ring); outline-offset: 0 }
+
+@container (width < 2.6rem) {
+  .figure { font-size: 0.92rem }
+  .entry { font-size: 1.2rem }
+  .badge-icon { top: 1px; left: 1px; font-size: 0.52rem }
+  .remainder { right: 2px; bottom: 1px; font-size: 0.58rem }
+  .notes { font-size: 0.62rem }
+  .crowded { font-size: 0.5rem }
+}

@@ -1,0 +1,38 @@
+import test_tabs { BrowserTab, css, open_tab }
+import ../helpers { fill }
+
+with test_tabs
+
+// The birds that are drawn in the rigging, on the cargo and on the crane.
+fn drawn(tab: BrowserTab, species: Str) -> List<Int> {
+  ["rigging", "cargo", "crane"].map(
+    perch => Int(tab.count(css(".flock[data-perch={perch}] [data-species={species}]")))
+  )
+}
+
+test "each settled count is that many birds of its species, on its perch, on its day" {
+  tab = open_tab("/")
+  expect drawn(tab, "yellow") == [0, 0, 4] and drawn(tab, "redstart") == [4, 0, 0]
+  expect tab.count(css(".flier")) == 4
+
+  fill(tab, "Redstarts on the cargo on Monday", "9")
+  fill(tab, "Yellow warblers in the rigging on Monday", "0")
+  expect drawn(tab, "yellow") == [0, 0, 4] and drawn(tab, "redstart") == [4, 9, 0]
+  expect tab.count(css(".flier")) == 2
+
+  fill(tab, "Yellow warblers on the cargo on Tuesday", "1")
+  expect drawn(tab, "yellow") == [0, 1, 0] and drawn(tab, "redstart") == [0, 0, 0]
+  expect tab.texts(css(".days button")) == ["Mon 17 birds", "Tue 1 bird"]
+  tab.click("Mon 17 birds")
+  expect drawn(tab, "redstart") == [4, 9, 0]
+}
+
+test "notes, jottings and erased counts put no birds on deck" {
+  tab = open_tab("/")
+  fill(tab, "Redstarts on the cargo on Monday", "2")
+  tab.click("Erase")
+  tab.click("Notes")
+  fill(tab, "Redstarts on the crane on Monday", "3")
+  fill(tab, "Birds on the crane on Monday", "7")
+  expect drawn(tab, "redstart") == [4, 0, 0] and tab.count(css(".deck [data-species]")) == 8
+}
