@@ -1,0 +1,122 @@
+// Sets a step out as columns of arithmetic that a person can follow.
+import ./table { Cell }
+import ./tally { Count }
+import ./working { Step, Term, negated, weight_in }
+
+pub table Relation | words: Str {
+  exactly          | "is"
+  at_most          | "is at most"
+  at_least         | "is at least"
+}
+
+// A blank count that's left over, under the letter that marks it on the grids.
+pub data Unknown { letter: Text, weight: Int }
+
+pub data Column {
+  relation: Relation,
+  terms: List<Term>,
+  // The settled counts that don't cancel, each times its weight. Zeros are left out.
+  settled: List<Int>,
+  // The target comes first.
+  unknowns: List<Unknown>,
+}
+
+pub data Explanation { columns: List<Column>, letters: Map<Cell, Text> }
+
+pub fn explain(step: Step, cells: [Cell], known: [Count?]) -> Explanation {
+  var letters = Map<Cell, Text>()
+  letters[cells[step.target]] = "A"
+
+  // A floor subtracts the target, which reads better when it's turned round to add it.
+  floor = negated(step.floor)
+  if floor == step.ceiling {
+    return Explanation { columns: [set_out(:exactly, floor, cells, known, edit letters)], letters }
+  }
+
+  var columns: List<Column> = [set_out(:at_most, step.ceiling, cells, known, edit letters)]
+  if not floor.is_empty() {
+    columns.push(set_out(:at_least, floor, cells, known, edit letters))
+  }
+
+  Explanation { columns, letters }
+}
+
+fn set_out(
+  relation: Relation,
+  terms: [Term],
+  cells: [Cell],
+  known: [Count?],
+  edit letters: Map<Cell, Text>,
+) -> Column {
+  var settled = List<Int>(), unknowns = List<Unknown>()
+  for i, cell in cells {
+    weight = weight_in(terms, cell)
+    if weight == 0 or known[i] == 0 { continue }
+    if known[i] is some(count) {
+      settled.push(weight * count)
+    } else {
+      next_letter = "{Char(u8(Int('A') + letters.size))}"
+      unknowns.push(Unknown { letter: letters.get_or_insert(cell, next_letter), weight })
+    }
+  }
+
+  Column {
+    relation,
+    terms: terms.sorted_by(term => -term.sign),
+    settled: settled.sorted_by(birds => birds < 0),
+    unknowns: unknowns.sorted_by(unknown => unknown.letter[..]),
+  }
+}
+
+// The figure at the foot of the column.
+pub fn Column.remainder(self) -> Int { @terms.sum(term => term.amount()) - @settled.sum() }
+
+// Gives the unknowns as an expression, such as "2A − B".
+pub fn Column.expression(self) -> Text {
+  signed_sum(@unknowns.map(unknown => {
+    times = unknown.weight.abs()
+    (unknown.weight, if times == 1 { unknown.letter } else { "{times}{unknown.letter}" })
+  }))
+}
+
+pub fn Column.settled_sum(self) -> Text {
+  signed_sum(@settled.map(birds => (birds, "{birds.abs()}")))
+}
+
+pub fn Column.conclusion(self) -> Text {
+  times = @unknowns[0].weight
+  count = if @relation == :at_least {
+    @remainder().ceil_div(times)
+  } else {
+    @remainder().floor_div(times)
+  }
+
+  reason = match (@unknowns.size > 1, @remainder() % times != 0) {
+    (true, true) => "Counts are whole and never below zero, so"
+    (true, false) => "No count is below zero, so"
+    (false, true) => "Counts are whole, so"
+    (false, false) => "So"
+  }
+
+  "{reason} A {if count == 0 { "is" } else { @relation.words }} {count}."
+}
+
+// Writes a number with a real minus sign.
+pub fn signed(number: Int) -> Text {
+  if number < 0 { "−{-number}" } else { "{number}" }
+}
+
+fn signed_sum(parts: [(Int, Text)]) -> Text {
+  var text = ""
+  for i, (sign, size) in parts {
+    if i > 0 {
+      text.add(if sign < 0 { " − " } else { " + " })
+    } else if sign < 0 {
+      text.add("−")
+    }
+
+    text.add(size)
+  }
+
+  text
+}

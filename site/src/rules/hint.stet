@@ -1,0 +1,38 @@
+// Chooses the next thing to tell a player who's stuck.
+import ./puzzle { Puzzle, as_ints }
+import ./search { Search }
+import ./tally { Count, completes }
+import ./working { Step }
+
+pub type Hint = mistake(target: Size) | deduction(step: Step, count: Int)
+
+// A wrong entry comes first, since nothing can be soundly worked out from it.
+pub fn hint_for(puzzle: Puzzle, known: [Count?]) -> Hint? {
+  require known.size == puzzle.cells.size
+
+  // It never blames a right entry, and never gives a wrong count.
+  claim if result is some(:mistake(at)) {
+    at < known.size and known[at] is some(entry) and entry != puzzle.answer[at]
+  }
+
+  claim if result is some(:deduction(step, count)) {
+    step.target < known.size and count == puzzle.answer[step.target]
+  }
+
+  // It never passes over a wrong entry.
+  claim if result is not some(:mistake(_)) { completes(known, as_ints(puzzle.answer)) }
+
+  for at, count in known {
+    if count is some(entry) and entry != puzzle.answer[at] { return :mistake(at) }
+  }
+
+  step = try Search(puzzle.tallies, puzzle.cells, puzzle.answer).next_step(known, puzzle.reach)
+  :deduction(step, try step.settles(puzzle.tallies, puzzle.cells, known))
+}
+
+pub fn Hint.target(self) -> Size {
+  match self {
+    :mistake(target) => target
+    :deduction(step, _) => step.target
+  }
+}
