@@ -14,6 +14,7 @@
   --added: light-dark(#d99a06, #f0c040);
   --subtracted: light-dark(#2f7fc4, #6db4f2);
   --fewer: light-dark(#c3e0fb, #1d4468);
+  --hint: light-dark(#b02a78, #ff93cf);
   --lit: light-dark(#ffeaa3, #5a4a14);
 }
 

@@ -1,11 +1,13 @@
 // Warblers on the Cargo Deck: a puzzle of overlapping bird counts.
 import widgets/tabs
 import widgets/tooltips
+import ./hints
 import ./keys
 import ./views/board { Board }
 import ./views/caption { Caption }
 import ./views/controls { Keypad, Toolbar }
 import ./views/deck { Deck }
+import ./views/hint_card { HintCard }
 import ./views/masthead { Masthead }
 import ./views/remarks { Remarks }
 
@@ -17,7 +19,10 @@ view Page() {
       <Toolbar/>
       <tabs.Panel id="grouping"><Board/></tabs.Panel>
       <div class="desk"><Caption/><Keypad/></div>
-      <div class="panels"><Remarks/></div>
+      <div class="panels">
+        if hints.current is some(hint) { <HintCard hint={hint}/> }
+        <Remarks/>
+      </div>
     </main>
     <tooltips.Tooltips/>
   </div>

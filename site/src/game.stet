@@ -45,6 +45,8 @@ pub fn write(group: Group, digit: Count) {
   apply(if @is_pencil { :note(cell, digit) } else { :enter(cell, digit) })
 }
 
+pub fn enter(cell: Cell, count: Count) { apply(:enter(cell, count)) }
+
 pub fn erase(group: Group) {
   if can_write(group) { apply(:erase(group)) }
 }

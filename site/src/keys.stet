@@ -3,15 +3,17 @@ import extra/data_table/cells
 import widgets/shortcuts { Command }
 import ./cursor
 import ./game
+import ./hints
 import ./rules/layout { Grouping }
 import ./rules/tally { Count }
 
-pub type Action = pencil | erase | regroup | undo | redo
+pub type Action = pencil | erase | regroup | hint | undo | redo
 
 pub const commands: List<Command<Action>> = [
   Command { id: :pencil, label: "Switch between ink and pencil notes", keys: "n" },
   Command { id: :erase, label: "Erase", keys: "backspace" },
   Command { id: :regroup, label: "Regroup the grids", keys: "g" },
+  Command { id: :hint, label: "Get a hint, and then its working", keys: "h" },
   Command { id: :undo, label: "Undo", keys: "mod+z" },
   Command { id: :redo, label: "Redo", keys: "mod+shift+z" },
 ]
@@ -47,6 +49,7 @@ fn run(chosen: Action) {
       cursor.regroup(Grouping.all[(Int(cursor.grouping) + 1) % Grouping.all.size])
       cursor.focus()
     }
+    :hint => hints.ask()
     :undo => game.step_back()
     :redo => game.step_forward()
   }

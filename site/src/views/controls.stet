@@ -3,6 +3,7 @@ import icons { Icon }
 import widgets/tabs
 import ../cursor
 import ../game
+import ../hints
 import ../keys
 import ../rules/layout { Grouping }
 import ../rules/sheet { Sheet }
@@ -40,6 +41,9 @@ pub view Toolbar() {
         disabled={game.sheet == Sheet()}
         on.click={game.start_over()}
       />
+      <button class="primary" disabled={game.is_solved} on.click={hints.ask()}>
+        <Icon name={icons.lightbulb}/>"Hint"
+      </button>
     </div>
   </div>
 }

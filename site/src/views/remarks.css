@@ -17,6 +17,7 @@ li { margin: 0 }
 }
 
 .related { box-shadow: inset 3px 0 var(--ring) }
+.cited { box-shadow: inset 0 0 0 2px var(--hint) }
 .remark:hover, .remark[aria-pressed=true] { background: var(--desk) }
 .author { display: flex; flex: none; align-items: center; gap: 0.3rem; width: 4.6rem; color: var(--muted-foreground); font-size: 0.75rem }
 .words { flex: 1 }

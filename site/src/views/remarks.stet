@@ -2,6 +2,7 @@
 import icons { Icon }
 import ../cursor
 import ../game
+import ../hints
 import ../rules/crew
 import ../rules/tally { Tally }
 import ../rules/working { Term }
@@ -29,6 +30,7 @@ view Remark(tally: Tally) {
   <button
     class="plain remark"
     class.related={cursor.group.cell() is some(cell) and @term.weight(cell) != 0}
+    class.cited={hints.tallies.has(tally)}
     data-standing={@standing.name}
     aria-pressed={cursor.pinned == tally}
     on.click={cursor.toggle_pin(tally)}

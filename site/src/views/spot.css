@@ -26,12 +26,14 @@
 .notes { display: flex; flex-wrap: wrap; justify-content: center; gap: 0 0.3em; color: var(--muted-foreground); font-size: 0.78rem; line-height: 1.1 }
 .crowded { font-size: 0.6rem }
 .badge-icon { position: absolute; top: 2px; left: 2px; display: flex; font-size: 0.6rem; opacity: 0.75 }
+.letter { position: absolute; top: 0; left: 0; padding: 1px 4px; border-radius: 6px 0; background: var(--hint); color: var(--paper); font-size: 0.72rem; font-weight: 700; line-height: 1.2 }
 .remainder { position: absolute; right: 3px; bottom: 2px; display: flex; font-size: 0.66rem; font-weight: 600; line-height: 1 }
 .remainder :global(svg) { stroke-width: 3.5 }
 
 .broken { background: var(--destructive-fill); color: var(--destructive-foreground) }
 .lit { background: var(--lit) }
 .fewer { border-radius: 1rem; background: var(--fewer) }
+.cited { box-shadow: 0 0 0 2.5px var(--hint) }
 .selected, .selected:focus-visible { outline: 2.5px solid var(--ring); outline-offset: 0 }
 
 @container (width < 2.6rem) {

@@ -2,6 +2,7 @@
 import icons { Icon }
 import ../cursor
 import ../game
+import ../hints
 import ../rules/crew
 import ../rules/reading { read_spot }
 import ../rules/table { Cell, Group }
@@ -18,6 +19,7 @@ pub view Spot(group: Group) {
     class.count={group.cell() is not none}
     class.tallied={@reading is :total(..) | :photograph(_)}
     class.broken={@reading is :total(_, _, :broken)}
+    class.cited={hints.uses_total_of(group)}
     class.selected={@is_selected}
     class.lit={cursor.light_on(group) > 0}
     class.fewer={cursor.light_on(group) < 0}
@@ -27,6 +29,7 @@ pub view Spot(group: Group) {
     tabindex={if @is_selected { 0 } else { -1 }}
     on.click={cursor.select(group)}
   >
+    if hints.letter_of(group) is some(letter) { <span class="letter">{letter}</span> }
     match @reading {
       :count(some(count)) => <b class="figure entry">"{count}"</b>
       :count(none) => if group.cell() is some(cell) { <Notes cell={cell}/> }

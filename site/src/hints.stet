@@ -1,0 +1,77 @@
+// The hint that's open. It first names the tallies to use, and only then shows the working.
+import ./cursor
+import ./game
+import ./rules/explanation { Explanation, explain }
+import ./rules/hint { Hint, hint_for }
+import ./rules/table { Group }
+import ./rules/tally { Count, Tally }
+import ./rules/voyage { Voyage }
+
+// A hint is about the counts as they were, so it closes when one of them changes.
+data Request { voyage: Voyage, known: List<Count?>, shows_working: Bool = false }
+
+var request: Request? = none
+
+live is_current =
+  @request is some(request) and request.voyage == game.voyage and request.known == game.known
+
+pub live current: Hint? = if @is_current { hint_for(game.puzzle, game.known) } else { none }
+pub live shows_working = @is_current and (@request?.shows_working else false)
+pub live target: Group? = @current.map(hint => game.puzzle.cells[hint.target()].group())
+
+pub live worked: Explanation? = if @current is some(:deduction(step, _)) {
+  explain(step, game.puzzle.cells, game.known)
+} else {
+  none
+}
+
+// Each tally that the hint uses, once.
+pub live tallies: List<Tally> = {
+  var used = List<Tally>()
+  for term in @worked?.columns.flat_map(column => column.terms) else [] {
+    if not used.has(term.tally) { used.push(term.tally) }
+  }
+
+  used
+}
+
+// A line that goes away under the pointer never hears the pointer leave.
+task let_go {
+  restart on @current, @shows_working
+
+  cursor.point_at(none)
+}
+
+pub fn uses_total_of(group: Group) -> Bool {
+  @tallies.any(tally => tally is :total(counted, _) and counted == group)
+}
+
+// Until the working is shown, only the target has its letter.
+pub fn letter_of(group: Group) -> Text? {
+  if not @shows_working and @target != group { return none }
+  (try @worked).letters.get(try group.cell())
+}
+
+// Asking a second time shows the working.
+pub fn ask() {
+  if game.is_solved { return }
+  @request = Request { voyage: game.voyage, known: game.known, shows_working: @is_current }
+  if @target is some(group) { cursor.select(group) }
+  Window.scroll_into_view("hint")
+}
+
+pub fn close() { @request = none }
+
+// Enters the count that was worked out, or erases the one that was wrong.
+pub fn accept() {
+  hint = @current else return
+  cell = game.puzzle.cells[hint.target()]
+  close()
+  match hint {
+    :mistake(_) => game.erase(cell.group())
+    :deduction(_, count) => game.enter(cell, count)
+  }
+
+  cursor.select(cell.group())
+  cursor.focus()
+}

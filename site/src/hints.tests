@@ -1,0 +1,72 @@
+import test_tabs { css, open_tab }
+import ./helpers { fill, grid }
+
+with test_tabs
+
+const first = "Yellow warblers in the rigging on Monday"
+
+test "a hint names its tallies, then shows its working, and then enters the count in ink" {
+  tab = open_tab("/")
+  tab.click("Notes")
+  tab.click("Hint")
+  expect tab.texts(css(".hint li")) == ["Lookout: Birds in the rigging on Monday: 7."]
+  expect tab.attribute(css(".spot.cited"), "aria-label") == "Birds in the rigging on Monday"
+  expect tab.texts(css("[aria-label='{first}'] .letter")) == ["A"]
+    and tab.count(css(".working")) == 0
+
+  tab.click("Show the working")
+  expect tab.texts(css(".working .amount")) == ["+7", "−4", "3"]
+  expect tab.texts(css(".conclusion")) == ["So A is 3."]
+  tab.click("Enter 3")
+  expect grid(tab, 1)[0] == "3 . 4 ." and tab.count(css(".hint")) == 0 and tab.is_focused(first)
+  tab.click("Undo")
+  expect grid(tab, 1)[0] == ". . 4 ." and tab.count(css(".hint")) == 0
+}
+
+test "a hint subtracts overlapping tallies" {
+  tab = open_tab("/")
+  fill(tab, first, "3")
+  fill(tab, "Yellow warblers on the crane on Tuesday", "1")
+  fill(tab, "Redstarts on the crane on Tuesday", "1")
+  fill(tab, "Redstarts on the crane on Monday", "3")
+  fill(tab, "Redstarts on the cargo on Monday", "2")
+  tab.press("h")
+  tab.press("h")
+
+  // Tuesday's rigging held 3. The yellow warblers were one behind after Monday and ended up ahead,
+  // so the redstarts can't have had any of those.
+  expect tab.texts(css(".hint h2")) == ["A Redstarts in the rigging on Tuesday"]
+  expect tab.texts(css(".working .amount")) == ["+3", "−1", "−1", "1"]
+  expect tab.texts(css(".foot .words")) == ["2A is at most"]
+  expect tab.texts(css(".conclusion")) == ["Counts are whole, so A is 0."]
+  expect tab.count(css(".foot .added")) == 1 and tab.count(css(".foot .subtracted")) == 0
+  expect tab.count(css(".remark.cited")) == 1
+}
+
+test "a wrong count is pointed out, without its answer" {
+  tab = open_tab("/")
+  fill(tab, "Redstarts on the cargo on Tuesday", "2")
+  tab.click(first)
+  tab.click("Hint")
+  expect tab.texts(css(".hint h2")) == ["Redstarts on the cargo on Tuesday"]
+  expect tab.texts(css(".caption strong")) == ["Redstarts on the cargo on Tuesday"]
+  tab.click("Erase it")
+  expect tab.count(css(".entry")) == 0
+}
+
+test "a hint outlasts a regrouping and a note, but not a new count or another voyage" {
+  tab = open_tab("/")
+  for key in ["h", "g", "n", "5", "n"] { tab.press(key) }
+  expect tab.count(css(".hint")) == 1
+  each(tab.press("3"), tab.click("Next voyage"), tab.click("Close the hint"))
+  expect tab.count(css(".hint")) == 0 and tab.count(css(".cited")) == 0
+}
+
+test "a hint that closes under the pointer leaves nothing lit" {
+  tab = open_tab("/")
+  tab.click("Hint")
+  tab.hover(css(".hint li"))
+  expect tab.count(css(".spot.lit")) == 2
+  tab.press("3")
+  expect tab.count(css(".spot.lit")) == 0
+}

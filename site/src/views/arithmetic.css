@@ -1,0 +1,8 @@
+.working { padding: 0.35rem 0.7rem; border-radius: 8px; background: var(--tile-color) }
+.line { display: flex; align-items: center; gap: 0.7rem; padding: 0.2rem 0; line-height: 1.25 }
+.words { flex: 1 }
+small { color: var(--muted-foreground) }
+.amount { min-width: 2rem; font-size: 1rem; font-variant-numeric: tabular-nums; text-align: end }
+.foot { margin-top: 0.15rem; padding-top: 0.35rem; border-top: 1.5px solid var(--foreground) }
+.unknowns { color: var(--hint); font-size: 1rem }
+.conclusion { margin: 0; font: italic 1rem var(--font-heading); text-align: end }
