@@ -16,7 +16,7 @@ test "a hint names its tallies, then shows its working, and then enters the coun
 
   tab.click("Show the working")
   expect tab.texts(css(".working .amount")) == ["+7", "−4", "3"]
-  expect tab.texts(css(".conclusion")) == ["So A is 3."]
+  expect tab.texts(css(".foot .words")) == ["A is"]
   tab.click("Enter 3")
   expect grid(tab, 1)[0] == "3 . 4 ." and tab.count(css(".hint")) == 0 and tab.is_focused(first)
   tab.click("Undo")
@@ -36,7 +36,7 @@ test "a hint subtracts overlapping tallies" {
   // Tuesday's rigging held 3. The yellow warblers were one behind after Monday and ended up ahead,
   // so the redstarts can't have had any of those.
   expect tab.texts(css(".hint h2")) == ["A Redstarts in the rigging on Tuesday"]
-  expect tab.texts(css(".working .amount")) == ["+3", "−1", "−1", "1"]
+  expect tab.texts(css(".working .amount")) == ["+3", "−1", "−4", "+3", "1"]
   expect tab.texts(css(".foot .words")) == ["2A is at most"]
   expect tab.texts(css(".conclusion")) == ["Counts are whole, so A is 0."]
   expect tab.count(css(".foot .added")) == 1 and tab.count(css(".foot .subtracted")) == 0

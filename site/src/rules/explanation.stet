@@ -1,7 +1,7 @@
 // Sets a step out as columns of arithmetic that a person can follow.
 import ./table { Cell }
 import ./tally { Count }
-import ./working { Step, Term, negated, weight_in }
+import ./working { Sign, Step, Term, negated, weight_in }
 
 pub table Relation | words: Str {
   exactly          | "is"
@@ -63,7 +63,7 @@ fn set_out(
   Column {
     relation,
     terms: terms.sorted_by(term => -term.sign),
-    settled: settled.sorted_by(birds => birds < 0),
+    settled,
     unknowns: unknowns.sorted_by(unknown => unknown.letter[..]),
   }
 }
@@ -73,15 +73,26 @@ pub fn Column.remainder(self) -> Int { @terms.sum(term => term.amount()) - @sett
 
 // Gives the unknowns as an expression, such as "2A − B".
 pub fn Column.expression(self) -> Text {
-  signed_sum(@unknowns.map(unknown => {
-    times = unknown.weight.abs()
-    (unknown.weight, if times == 1 { unknown.letter } else { "{times}{unknown.letter}" })
-  }))
+  var text = ""
+  for i, unknown in @unknowns {
+    if i > 0 {
+      text.add(if unknown.weight < 0 { " − " } else { " + " })
+    }
+
+    if unknown.weight.abs() > 1 { text.add("{unknown.weight.abs()}") }
+    text.add(unknown.letter)
+  }
+
+  text
 }
 
-pub fn Column.settled_sum(self) -> Text {
-  signed_sum(@settled.map(birds => (birds, "{birds.abs()}")))
+// The settled counts that the sum adds, or with a sign of -1, those that it subtracts.
+pub fn Column.settled_with(self, sign: Sign) -> List<Int> {
+  @settled.map(birds => sign * birds).filter(birds => birds > 0)
 }
+
+// Whether the foot of the column is already as plain as "A is at most 3".
+pub fn Column.speaks_for_itself(self) -> Bool { @expression() == "A" and @remainder() > 0 }
 
 pub fn Column.conclusion(self) -> Text {
   times = @unknowns[0].weight
@@ -99,24 +110,4 @@ pub fn Column.conclusion(self) -> Text {
   }
 
   "{reason} A {if count == 0 { "is" } else { @relation.words }} {count}."
-}
-
-// Writes a number with a real minus sign.
-pub fn signed(number: Int) -> Text {
-  if number < 0 { "−{-number}" } else { "{number}" }
-}
-
-fn signed_sum(parts: [(Int, Text)]) -> Text {
-  var text = ""
-  for i, (sign, size) in parts {
-    if i > 0 {
-      text.add(if sign < 0 { " − " } else { " + " })
-    } else if sign < 0 {
-      text.add("−")
-    }
-
-    text.add(size)
-  }
-
-  text
 }

@@ -13,14 +13,14 @@ fn minus(tally: Tally) -> Term { Term { sign: -1, tally } }
 
 fn written(step: Step, monday: List<Count?>) -> List<Text> {
   explain(step, cells, monday + [1, 1, 1, 1]).columns.map(
-    column => "[{column.settled_sum()}] {column.expression()} {column.relation.words} {column.remainder()}. {column.conclusion()}"
+    column => "[{column.settled.map(birds => "{birds}").join(" ")}] {column.expression()} {column.relation.words} {column.remainder()}. {column.conclusion()}"
   )
 }
 
 test "an exact sum is one column, in which a subtracted count is added back" {
   terms = [minus(rigging), plus(yellow)]
   expect written(Step { target: 1, ceiling: terms, floor: negated(terms) }, [none, none, 1, none])
-    == ["[−1] A is 2. So A is 2."]
+    == ["[-1] A is 2. So A is 2."]
 }
 
 test "a squeeze is two columns, and half a bird rounds inward" {

@@ -2,35 +2,29 @@
 import ../cursor
 import ../game
 import ../rules/crew
-import ../rules/explanation { Column, signed }
+import ../rules/explanation { Column }
 import ../rules/progress { settled_count }
-import ../rules/working { Term, negated }
+import ../rules/table { Cell }
+import ../rules/working { Sign, Term, negated, weight_in }
 import ./footprint { Footprint }
 
 pub view Working(column: Column) {
   live settled =
     game.puzzle.cells.filter(cell => settled_count(game.puzzle, game.sheet, cell) is not none)
-  live blanks = game.puzzle.cells.filter(cell => not @settled.has(cell))
 
   <div class="working">
     for i, term in column.terms key i { <TermLine term={term}/> }
-    if not column.settled.is_empty() {
-      <div class="line">
-        <Footprint terms={negated(column.terms)} without={@blanks}/>
-        <span class="words">
-          "Take off the settled counts " <small>"({column.settled_sum()})"</small>
-        </span>
-        <b class="amount">{with_sign(-column.settled.sum())}</b>
-      </div>
+    for sign in [1, -1] {
+      <SettledLine column={column} sign={sign} settled={@settled}/>
     }
     <div class="line foot">
       <Footprint terms={column.terms} without={@settled}/>
       <span class="words">
         <b class="unknowns">{column.expression()}</b>" {column.relation.words}"
       </span>
-      <b class="amount">{signed(column.remainder())}</b>
+      <b class="amount">"{column.remainder()}"</b>
     </div>
-    <p class="conclusion">{column.conclusion()}</p>
+    if not column.speaks_for_itself() { <p class="conclusion">{column.conclusion()}</p> }
   </div>
 }
 
@@ -46,20 +40,39 @@ view TermLine(term: Term) {
         <span class="words">
           {crew.name_of(group)} <small>" ({crew.counter_of(group).title})"</small>
         </span>
-        <b class="amount">
-          if term.sign > 0 { "+{birds}" } else { "−{birds}" }
-        </b>
+        <b class="amount">{signed(term.sign, birds)}</b>
       }
       :more(..) => {
         <span class="words">
           {crew.sentence_for(term.tally)} <small>" That's a lead of at least 1."</small>
         </span>
-        <b class="amount">{with_sign(term.sign)}</b>
+        <b class="amount">{signed(term.sign, 1)}</b>
       }
     }
   </div>
 }
 
-fn with_sign(number: Int) -> Text {
-  if number >= 0 { "+{number}" } else { signed(number) }
+// Cancels the settled counts that the sum adds, or with a sign of -1, those that it subtracts.
+view SettledLine(column: Column, sign: Sign, settled: [Cell]) {
+  live counts = column.settled_with(sign)
+  live others = game.puzzle.cells.filter(
+    cell => not settled.has(cell) or sign * weight_in(column.terms, cell) < 0
+  )
+
+  if not @counts.is_empty() {
+    <div class="line">
+      <Footprint terms={negated(column.terms)} without={@others}/>
+      <span class="words">
+        if sign > 0 { "Take off what's settled" } else { "Add back what's settled" }
+        if @counts.size > 1 {
+          <small>" ({@counts.map(birds => "{birds}").join(" + ")})"</small>
+        }
+      </span>
+      <b class="amount">{signed(-sign, @counts.sum())}</b>
+    </div>
+  }
+}
+
+fn signed(sign: Sign, size: Int) -> Text {
+  if sign > 0 { "+{size}" } else { "−{size}" }
 }

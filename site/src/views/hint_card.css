@@ -6,3 +6,4 @@ p, li { margin: 0 }
 ul { display: grid; gap: 0.4rem; margin: 0; padding: 0; list-style: none }
 li { display: flex; align-items: center; gap: 0.7rem }
 .primary { justify-self: end }
+.verdict { font: italic 1rem var(--font-heading); text-align: end }

@@ -30,6 +30,7 @@ pub view HintCard(hint: Hint) {
       :deduction(_, count) => {
         if hints.shows_working and hints.worked is some(explanation) {
           for i, column in explanation.columns key i { <Working column={column}/> }
+          if explanation.columns.size == 2 { <p class="verdict">"Only {count} fits both."</p> }
         } else {
           <Nudge/>
         }

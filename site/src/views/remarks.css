@@ -16,7 +16,7 @@ li { margin: 0 }
   cursor: pointer;
 }
 
-.related { box-shadow: inset 3px 0 var(--ring) }
+.related { background: color-mix(in srgb, var(--lit) 45%, transparent) }
 .cited { box-shadow: inset 0 0 0 2px var(--hint) }
 .remark:hover, .remark[aria-pressed=true] { background: var(--desk) }
 .author { display: flex; flex: none; align-items: center; gap: 0.3rem; width: 4.6rem; color: var(--muted-foreground); font-size: 0.75rem }
