@@ -1,6 +1,7 @@
 // Warblers on the Cargo Deck: a puzzle of overlapping bird counts.
 import widgets/tabs
 import widgets/tooltips
+import ./game
 import ./hints
 import ./keys
 import ./views/board { Board }
@@ -8,6 +9,7 @@ import ./views/caption { Caption }
 import ./views/controls { Keypad, Toolbar }
 import ./views/deck { Deck }
 import ./views/hint_card { HintCard }
+import ./views/landfall { Landfall }
 import ./views/masthead { Masthead }
 import ./views/remarks { Remarks }
 
@@ -20,7 +22,11 @@ view Page() {
       <tabs.Panel id="grouping"><Board/></tabs.Panel>
       <div class="desk"><Caption/><Keypad/></div>
       <div class="panels">
-        if hints.current is some(hint) { <HintCard hint={hint}/> }
+        if game.is_solved {
+          <Landfall/>
+        } else if hints.current is some(hint) {
+          <HintCard hint={hint}/>
+        }
         <Remarks/>
       </div>
     </main>

@@ -17,6 +17,10 @@ pub fn settled_counts(puzzle: Puzzle, sheet: Sheet) -> List<Count?> {
   puzzle.cells.map(cell => settled_count(puzzle, sheet, cell))
 }
 
+pub fn broken_tallies(puzzle: Puzzle, known: [Count?]) -> Size {
+  puzzle.tallies.count(tally => tally.standing(puzzle.cells, known) == :broken)
+}
+
 // It judges by the tallies alone, as the player has to, and that accepts the answer and no other.
 pub fn is_solved(puzzle: Puzzle, known: [Count?]) -> Bool {
   require known.size == puzzle.cells.size

@@ -15,6 +15,8 @@ pub table Route | label: Str | shape: Shape                              | reach
   gale          | "Gale"     | Shape { species: 4, perches: 3, days: 3 } | 4          | 16
 }
 
+pub fn Route.harder(self) -> Route? { Route.all.get(Int(self) + 1) }
+
 pub const last_voyage = 999
 
 pub type VoyageNumber = Int where 1 <= it <= last_voyage

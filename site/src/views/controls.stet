@@ -6,6 +6,7 @@ import ../game
 import ../hints
 import ../keys
 import ../rules/layout { Grouping }
+import ../rules/progress { broken_tallies }
 import ../rules/sheet { Sheet }
 
 pub view Toolbar() {
@@ -22,6 +23,7 @@ pub view Toolbar() {
         view label(grouping) { {grouping.label} }
       </tabs.Tabs>
     </div>
+    <Progress/>
     <div class="tools">
       <Tool
         label="Undo"
@@ -46,6 +48,20 @@ pub view Toolbar() {
       </button>
     </div>
   </div>
+}
+
+view Progress() {
+  live broken = broken_tallies(game.puzzle, game.known)
+
+  <p class="progress" class.danger={@broken > 0} class.success={game.is_solved} role="status">
+    if game.is_solved {
+      "Every tally matches"
+    } else if @broken > 0 {
+      "{@broken.with_noun("tally doesn't", "tallies don't")} match"
+    } else {
+      "{game.known.count(count => count is not none)} of {game.known.size} counts settled"
+    }
+  </p>
 }
 
 pub view Tool(label: Str, icon: icons.Drawing, ...button) {

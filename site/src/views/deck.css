@@ -25,6 +25,10 @@ svg { flex: none; width: calc(5 * var(--height)); max-width: none; height: var(-
 .glow { fill: #fff; fill-opacity: 0.4; stroke: #fff; stroke-width: 1.5 }
 .lander { animation: land 0.7s cubic-bezier(0.2, 0.6, 0.3, 1) backwards, peck 9s infinite }
 
+.ashore .lander { animation: hop 1.6s ease-in-out 4 }
+.cheer { position: absolute; top: 0.2rem; right: max(1rem, 50vw - 39rem); margin: 0; color: var(--hull); font: italic 700 clamp(1.2rem, 3vw, 2.3rem)/1.2 var(--font-heading) }
+
+@keyframes hop { 0%, 30%, 100% { translate: 0 0 } 15% { translate: 0 -12px } }
 @keyframes swell { to { translate: -100px 0 } }
 @keyframes bob { to { translate: 0 3px } }
 @keyframes circle { 25% { translate: 45px -8px } 50% { translate: 90px 2px } 75% { translate: 40px 9px } }

@@ -5,7 +5,7 @@ import ../rules/progress { settled_count }
 import ../rules/table { Cell, Day, Group }
 import ../rules/tally { subtotal }
 import ./bird { Bird }
-import ./ship { Ship, Waves, ledge_x, ledge_y }
+import ./ship { Island, Ship, Waves, ledge_x, ledge_y }
 
 pub view Deck() {
   var day = Day.monday
@@ -18,7 +18,7 @@ pub view Deck() {
 
   live today = subtotal(Group { day: @day }, game.puzzle.cells, game.known)
 
-  <section class="deck" data-day={@day.name} aria-label="The deck">
+  <section class="deck" class.ashore={game.is_solved} data-day={@day.name} aria-label="The deck">
     <svg
       viewBox="35 0 1400 280"
       role="img"
@@ -26,6 +26,7 @@ pub view Deck() {
     >
       <Sky/>
       for number in 0..@today.blanks { <Flier number={number}/> }
+      if game.is_solved { <Island/> }
       <Waves y={238} class="far-sea"/>
       <g class="afloat">
         <Ship/>
@@ -35,6 +36,7 @@ pub view Deck() {
       </g>
       <Waves y={260} class="near-sea"/>
     </svg>
+    if game.is_solved { <p class="cheer">"Land ho!"</p> }
     <div class="days" role="group" aria-label="Day on deck">
       for choice in game.puzzle.shape.all_days() {
         birds = subtotal(Group { day: choice }, game.puzzle.cells, game.known).birds

@@ -26,3 +26,11 @@
 .steel { stroke-width: 3.5 }
 .lattice { stroke-width: 1.8 }
 .beam { stroke: #8a6a48; stroke-width: 4.5; stroke-linecap: round }
+
+.island { animation: come-in 2.5s ease-out }
+.far-hill { fill: #9dc3a2 }
+.hill { fill: #6aa572 }
+.tree { fill: #35714f }
+.lamp { fill: #ffd84a }
+
+@keyframes come-in { from { translate: 420px 0; opacity: 0 } }

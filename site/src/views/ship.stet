@@ -67,6 +67,22 @@ view Crane() {
   <rect class="dark" x="1196" y="94" width="24" height="20" rx="2"/>
 }
 
+pub view Island() {
+  <g class="island">
+    <path class="far-hill" d="M900 244Q1040 176 1160 206Q1300 120 1440 150Q1700 90 2100 244Z"/>
+    <path class="hill" d="M1190 244Q1290 180 1370 178Q1560 140 1900 244Z"/>
+    <path class="house" d="M1344 182L1349 116H1365L1370 182Z"/>
+    <path
+      class="funnel"
+      d="M1347.7 132H1366.3L1367.3 146H1346.7ZM1345.7 160H1368.3L1369.2 172H1344.8ZM1346 104L1357 93L1368 104Z"
+    />
+    <rect class="lamp" x="1350" y="104" width="14" height="12"/>
+    for (x, y) in [(1306, 194), (1400, 174), (1424, 178), (1480, 174)] key x {
+      <path class="tree" d="M{x - 11} {y}l11 -32l11 32Z"/>
+    }
+  </g>
+}
+
 pub view Waves(y: Int, ...path) {
   <path d="M-1500 {y}q25 -9 50 0{"t50 0".repeat(90)}V300H-1500Z" .../>
 }

@@ -11,6 +11,7 @@
   border: 1px solid transparent;
   border-radius: 7px;
   background: color-mix(in srgb, var(--rule) 28%, transparent);
+  scroll-margin-bottom: 9rem;
   cursor: pointer;
   transition: background-color 0.15s, box-shadow 0.15s;
 }

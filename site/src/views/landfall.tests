@@ -1,0 +1,72 @@
+import test_tabs { BrowserTab, css, open_tab }
+import ../helpers { fill, grid }
+
+with test_tabs
+
+const last = "Redstarts on the crane on Tuesday"
+
+// These were worked out by hand from the first voyage's tallies.
+fn fill_all_but_last(tab: BrowserTab) {
+  fill(tab, "Yellow warblers in the rigging on Monday", "3")
+  fill(tab, "Yellow warblers on the cargo on Monday", "4")
+  fill(tab, "Redstarts on the cargo on Monday", "2")
+  fill(tab, "Redstarts on the crane on Monday", "3")
+  fill(tab, "Yellow warblers in the rigging on Tuesday", "3")
+  fill(tab, "Yellow warblers on the cargo on Tuesday", "2")
+  fill(tab, "Yellow warblers on the crane on Tuesday", "1")
+  fill(tab, "Redstarts in the rigging on Tuesday", "0")
+  fill(tab, "Redstarts on the cargo on Tuesday", "1")
+}
+
+test "the voyage ends when every tally matches, and not when the grids are merely full" {
+  tab = open_tab("/")
+  expect tab.texts(css(".progress")) == ["2 of 12 counts settled"]
+  fill_all_but_last(tab)
+  expect tab.texts(css(".progress")) == ["11 of 12 counts settled"]
+  fill(tab, last, "2")
+  expect tab.texts(css(".progress")) == ["4 tallies don't match"]
+  expect tab.count(css(".landfall")) == 0 and tab.count(css(".island")) == 0
+
+  tab.press("1")
+  expect tab.texts(css(".progress")) == ["Every tally matches"] and tab.count(css(".island")) == 1
+  expect tab.is_visible("You counted 28 warblers over 2 days.")
+  expect tab.texts(css(".landfall b")) == ["17", "11"]
+}
+
+test "a table that fits every total but not the comparison isn't the answer" {
+  tab = open_tab("/")
+  fill_all_but_last(tab)
+  fill(tab, "Yellow warblers in the rigging on Tuesday", "2")
+  fill(tab, "Yellow warblers on the cargo on Tuesday", "3")
+  fill(tab, "Redstarts in the rigging on Tuesday", "1")
+  fill(tab, "Redstarts on the cargo on Tuesday", "0")
+  fill(tab, last, "1")
+  expect tab.texts(css(".progress")) == ["1 tally doesn't match"]
+    and tab.count(css(".landfall")) == 0
+}
+
+test "a finished table is safe from a stray key, and stays finished" {
+  tab = open_tab("/")
+  fill_all_but_last(tab)
+  fill(tab, last, "17")
+  for key in ["backspace", "h"] { tab.press(key) }
+  expect grid(tab, 2)[1] == "0 1 1 2" and tab.is_disabled("Hint")
+  tab.click("Sail on")
+  expect tab.value("Voyage") == "2" and tab.count(css(".landfall")) == 0
+  tab.click("Previous voyage")
+  tab.click("Try a harder route")
+  expect tab.count(css(".spot.count")) == 18
+}
+
+test "following the hints finishes a voyage on the hardest route" {
+  set_time_limit(120s)
+  tab = open_tab("/")
+  tab.click("Gale")
+  while not tab.is_disabled("Hint") {
+    tab.click("Hint")
+    tab.click("Show the working")
+    tab.click(css(".hint .primary"))
+  }
+
+  expect tab.is_visible("Land ho! Every tally matches.")
+}
