@@ -8,6 +8,7 @@ import ./views/board { Board }
 import ./views/caption { Caption }
 import ./views/controls { Keypad, Toolbar }
 import ./views/deck { Deck }
+import ./views/guide { Guide }
 import ./views/hint_card { HintCard }
 import ./views/landfall { Landfall }
 import ./views/masthead { Masthead }
@@ -26,6 +27,8 @@ view Page() {
           <Landfall/>
         } else if hints.current is some(hint) {
           <HintCard hint={hint}/>
+        } else {
+          <Guide/>
         }
         <Remarks/>
       </div>

@@ -7,13 +7,14 @@ import ./hints
 import ./rules/layout { Grouping }
 import ./rules/tally { Count }
 
-pub type Action = pencil | erase | regroup | hint | undo | redo
+pub type Action = pencil | erase | regroup | hint | close_hint | undo | redo
 
 pub const commands: List<Command<Action>> = [
   Command { id: :pencil, label: "Switch between ink and pencil notes", keys: "n" },
   Command { id: :erase, label: "Erase", keys: "backspace" },
   Command { id: :regroup, label: "Regroup the grids", keys: "g" },
   Command { id: :hint, label: "Get a hint, and then its working", keys: "h" },
+  Command { id: :close_hint, label: "Close the hint", keys: "escape" },
   Command { id: :undo, label: "Undo", keys: "mod+z" },
   Command { id: :redo, label: "Redo", keys: "mod+shift+z" },
 ]
@@ -50,6 +51,7 @@ fn run(chosen: Action) {
       cursor.focus()
     }
     :hint => hints.ask()
+    :close_hint => hints.close()
     :undo => game.step_back()
     :redo => game.step_forward()
   }

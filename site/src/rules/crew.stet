@@ -5,9 +5,9 @@ import ./tally { Tally }
 pub table Sailor | title: Str      | habit: Str {
   cook           | "Cook"          | "totaled species"
   lookout        | "Lookout"       | "totaled perches"
-  bosun          | "Bosun"         | "followed one species on one perch, across the days"
-  captain        | "Captain"       | "counted every bird aboard"
-  radio          | "Radio officer" | "photographed single counts"
+  bosun          | "Bosun"         | "totaled one box over the days"
+  captain        | "Captain"       | "counted every bird"
+  radio          | "Radio officer" | "took photographs"
   cadet          | "Cadet"         | "compared species"
   mate           | "Mate"          | "compared perches"
   engineer       | "Engineer"      | "compared days"
