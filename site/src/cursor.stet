@@ -21,7 +21,12 @@ pub var pinned: Tally? = none
 pub live group = if @selected is some(selected) and game.puzzle.shape.has(selected) {
   selected
 } else {
-  game.puzzle.cells[0].group()
+  first_blank()
+}
+
+fn first_blank() -> Group {
+  groups = game.puzzle.cells.map(cell => cell.group())
+  groups.first_where(spot => game.puzzle.total_of(spot) is none) else groups[0]
 }
 
 task start_afresh {

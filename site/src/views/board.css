@@ -68,7 +68,7 @@ th[scope=col] div { justify-content: end; width: var(--tile); height: 2.1rem; pa
 }
 
 @container (width < 70rem) { .board { --across: min(var(--grids), 4) } }
-@container (width < 58rem) { .board { --across: 3 } }
+@container (width < 58rem) { .board { --across: 3 } .square { --across: 2 } }
 @container (width < 44rem) { .board { --across: 2 } }
 
 /* A phone has room for two grids abreast only if the pictures stand in for their names. */

@@ -14,7 +14,12 @@ table sum_title(grouping: Grouping) -> Str {
 pub view Board() {
   live last = cursor.grouping.last(game.puzzle.shape)
 
-  <div class="board" style.--grids={@last.grid + 1} style.--columns={@last.column + 1}>
+  <div
+    class="board"
+    class.square={@last.grid == 3}
+    style.--grids={@last.grid + 1}
+    style.--columns={@last.column + 1}
+  >
     for grid in 0..=@last.grid {
       <Grid key={cursor.grouping} grid={grid} last={@last} grouping={cursor.grouping}/>
     }

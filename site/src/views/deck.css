@@ -1,5 +1,6 @@
 .deck {
   --height: min(15rem, 31vw);
+  scroll-margin-top: 6rem;
   position: relative;
   display: flex;
   justify-content: center;
@@ -22,7 +23,8 @@ svg { flex: none; width: calc(5 * var(--height)); max-width: none; height: var(-
 .flier { fill: #33465c; animation: circle 14s ease-in-out infinite }
 .flier path { animation: flap 0.3s ease-in-out infinite alternate }
 
-.glow { fill: #fff; fill-opacity: 0.4; stroke: #fff; stroke-width: 1.5 }
+.glow { stroke: #ffcf33; stroke-width: 5; stroke-linecap: round }
+.ashore .glow { display: none }
 .lander { animation: land 0.7s cubic-bezier(0.2, 0.6, 0.3, 1) backwards, peck 9s infinite }
 
 .ashore .lander { animation: hop 1.6s ease-in-out 4 }

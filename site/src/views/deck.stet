@@ -16,9 +16,22 @@ pub view Deck() {
     if cursor.group.day is some(selected) { @day = selected }
   }
 
+  // Landfall and a new voyage can both come while the page is scrolled down to its panels.
+  task come_on_deck {
+    restart on game.voyage, game.is_solved
+
+    Window.scroll_into_view("deck")
+  }
+
   live today = subtotal(Group { day: @day }, game.puzzle.cells, game.known)
 
-  <section class="deck" class.ashore={game.is_solved} data-day={@day.name} aria-label="The deck">
+  <section
+    id="deck"
+    class="deck"
+    class.ashore={game.is_solved}
+    data-day={@day.name}
+    aria-label="The deck"
+  >
     <svg
       viewBox="35 0 1400 280"
       role="img"
@@ -80,7 +93,7 @@ view Flock(cell: Cell) {
     transform="translate({ledge_x(cell.perch)} {ledge_y(cell.species)})"
   >
     if cursor.light_on(cell.group()) > 0 or cursor.group == cell.group() {
-      <rect class="glow" x="-128" y="-29" width="256" height="29" rx="8"/>
+      <path class="glow" d="M-124 1H124"/>
     }
     for number in 0..@count {
       // Birds fill a ledge from its middle outward.

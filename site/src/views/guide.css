@@ -5,3 +5,6 @@
 details { padding: 0; border: 0 }
 summary { padding: 0.2rem 0 }
 .tips { display: grid; gap: 0.25rem; margin: 0.3rem 0 0.6rem; padding-left: 1.1rem }
+
+/* In one column, the remarks belong next to the grids. */
+@container (width < 56.75rem) { .guide { order: 1 } }

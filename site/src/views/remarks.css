@@ -21,7 +21,7 @@ li { margin: 0 }
 .remark:hover, .remark[aria-pressed=true] { background: var(--desk) }
 .author { display: flex; flex: none; align-items: center; gap: 0.3rem; width: 4.6rem; color: var(--muted-foreground); font-size: 0.75rem }
 .words { flex: 1 }
-.mark { display: flex }
+.mark { display: flex; flex: none; width: 1rem; margin-inline: -0.3rem }
 [data-standing=met] .words { color: var(--muted-foreground) }
 [data-standing=broken] .words { color: var(--destructive); font-weight: 600 }
 

@@ -46,7 +46,7 @@ view Remark(tally: Tally) {
       :broken => <span class="mark danger" role="img" aria-label="Doesn't match">
         <Icon name={icons.x}/>
       </span>
-      :open => {}
+      :open => <span class="mark"></span>
     }
     <Footprint terms={[@term]}/>
   </button>
