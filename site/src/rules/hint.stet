@@ -1,6 +1,5 @@
 // Chooses the next thing to tell a player who's stuck.
 import ./puzzle { Puzzle, as_ints }
-import ./search { Search }
 import ./tally { Count, completes }
 import ./working { Step }
 
@@ -26,7 +25,7 @@ pub fn hint_for(puzzle: Puzzle, known: [Count?]) -> Hint? {
     if count is some(entry) and entry != puzzle.answer[at] { return :mistake(at) }
   }
 
-  step = try Search(puzzle.tallies, puzzle.cells, puzzle.answer).next_step(known, puzzle.reach)
+  step = try puzzle.next_step(known)
   :deduction(step, try step.settles(puzzle.tallies, puzzle.cells, known))
 }
 

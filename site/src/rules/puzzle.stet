@@ -2,6 +2,7 @@
 import ./search { Search }
 import ./table { Cell, Group, Shape }
 import ./tally { Count, Tally, Total, completes, fits }
+import ./working { Step }
 
 pub type Puzzle {
   pub readonly shape: Shape,
@@ -10,6 +11,8 @@ pub type Puzzle {
   pub readonly answer: List<Count>,
   // The most tallies that one step of solving it may need.
   pub readonly reach: Int,
+  // One way to solve it.
+  steps: List<Step>,
 }
   // The answer matches every tally exactly, and no other table of whole numbers does.
   claim fits(@tallies, @cells, as_ints(@answer))
@@ -34,8 +37,8 @@ pub fn Puzzle.of(shape: Shape, tallies: [Tally], answer: [Count], reach: Int) ->
   filled = answer.map(count => some(count))
   prove completes(filled, as_ints(answer))
   if not tallies.all(tally => tally.standing(cells, filled) == :met) { return none }
-  if not leads_to(answer, tallies, cells, reach) { return none }
-  Puzzle { shape, cells, tallies, answer, reach }
+  steps = try solve(answer, tallies, cells, reach, [])
+  Puzzle { shape, cells, tallies, answer, reach, steps }
 }
 
 // Withholds a tally, unless the rest can't be shown to determine the table without it.
@@ -44,7 +47,9 @@ pub fn Puzzle.withhold(edit self, tally: Tally) {
   claim @tallies == old @tallies or @tallies == (old @tallies).filter(other => other != tally)
 
   rest = @tallies.filter(other => other != tally)
-  if leads_to(@answer, rest, @cells, @reach) { @tallies = rest }
+  if solve(@answer, rest, @cells, @reach, @steps) is some(steps) {
+    (@tallies, @steps) = (rest, steps)
+  }
 }
 
 // Returns none if the group's total is withheld.
@@ -56,13 +61,33 @@ pub fn Puzzle.total_of(self, group: Group) -> Total? {
   none
 }
 
-// Solves the table from nothing, and checks each step that the search proposes.
-fn leads_to(answer: [Count], tallies: [Tally], cells: [Cell], reach: Int) -> Bool {
+// Returns the easiest step that the search can find. It passes over a few sound steps that solving
+// the puzzle may have relied on, so those are there to fall back on.
+pub fn Puzzle.next_step(self, known: [Count?]) -> Step? {
+  if Search(@tallies, @cells, @answer).next_step(known, @reach) is some(step) { return step }
+  first_usable(@steps, @tallies, @cells, known)
+}
+
+fn first_usable(steps: [Step], tallies: [Tally], cells: [Cell], known: [Count?]) -> Step? {
+  steps.first_where(
+    step => known[step.target] is none and step.settles(tallies, cells, known) is not none
+  )
+}
+
+// Solves the table from nothing, and checks each step. Most of the steps that worked before a tally
+// was withheld still do, and trying those first spares most of the searching.
+fn solve(
+  answer: [Count],
+  tallies: [Tally],
+  cells: [Cell],
+  reach: Int,
+  earlier: [Step],
+) -> List<Step>? {
   require answer.size == cells.size
-  claim if result { determines(tallies, cells, answer) }
+  claim if result is not none { determines(tallies, cells, answer) }
 
   search = Search(tallies, cells, answer)
-  var known: List<Count?> = List.filled(cells.size, none)
+  var known: List<Count?> = List.filled(cells.size, none), steps = List<Step>()
   while known.has(none) {
     invariant known.size == cells.size
     invariant every i in 0..cells.size { known[i] is none or known[i] == answer[i] }
@@ -70,11 +95,12 @@ fn leads_to(answer: [Count], tallies: [Tally], cells: [Cell], reach: Int) -> Boo
       if fits(tallies, cells, counts) { completes(known, counts) }
     }
 
-    step = search.next_step(known, reach) else return false
+    step = first_usable(earlier, tallies, cells, known) else try search.next_step(known, reach)
     count = step.settles(tallies, cells, known) else panic("the search proposed a false step")
-    if count != answer[step.target] { return false }
+    if count != answer[step.target] { return none }
     known[step.target] = answer[step.target]
+    steps.push(step)
   }
 
-  true
+  steps
 }

@@ -72,3 +72,15 @@ test "every route withholds most totals, and hears from the whole crew" {
     tally => tally is :total(Group { species: none, perch: some(_), .. }, _)
   )
 }
+
+// A saved sheet names its voyage and doesn't hold the puzzle, so it would be wrong for a new one.
+test "a voyage's puzzle doesn't change from one release to the next" {
+  set_time_limit(120s)
+  fingerprints = Route.all.map(route => {
+    tallies =
+      List.filled_by(4, n => Voyage { route, number: n + 1 }).flat_map(it => it.puzzle().tallies)
+    (tallies.size, tallies.sum(tally => if tally is :total(_, birds) { Int(birds) } else { 0 }))
+  })
+
+  expect fingerprints == [(51, 388), (75, 418), (111, 635), (150, 977)]
+}
