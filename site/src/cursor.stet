@@ -37,6 +37,9 @@ task start_afresh {
 }
 
 pub fn regroup(chosen: Grouping) {
+  // The player's sheet is only ever changed by saving it.
+  claim never uses Storage
+
   if chosen != @grouping { (@last_grouping, @grouping) = (@grouping, chosen) }
 }
 

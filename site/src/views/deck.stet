@@ -11,7 +11,7 @@ pub view Deck() {
   var day = Day.monday
 
   task follow_cursor {
-    restart on cursor.group, game.voyage
+    restart on cursor.group, game.known
 
     if cursor.group.day is some(selected) { @day = selected }
   }

@@ -25,6 +25,10 @@ test "each settled count is that many birds of its species, on its perch, on its
   expect tab.texts(css(".days button")) == ["Mon 17 birds", "Tue 1 bird"]
   tab.click("Mon 17 birds")
   expect drawn(tab, "redstart") == [4, 9, 0]
+
+  // A new count brings its own day back into view.
+  tab.press("2")
+  expect drawn(tab, "yellow") == [0, 2, 0]
 }
 
 test "notes, jottings and erased counts put no birds on deck" {

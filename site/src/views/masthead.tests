@@ -63,3 +63,11 @@ test "a logbook that can't be read gives a fresh start" {
   tab.reload()
   expect tab.value("Voyage") == "1"
 }
+
+test "play goes on when the browser can't save" {
+  tab = open_tab("/")
+  tab.set_storage_full(true)
+  fill(tab, first, "3")
+  fill(tab, "Redstarts on the cargo on Monday", "2")
+  expect grid(tab, 1) == ["3 . 4 .", "4 2 . 9", "7 . . ."]
+}
