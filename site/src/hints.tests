@@ -43,6 +43,22 @@ test "a hint subtracts overlapping tallies" {
   expect tab.count(css(".remark.cited")) == 1
 }
 
+test "a squeeze shows a ceiling and a floor" {
+  tab = open_tab("/")
+  tab.click("Open sea")
+  fill(tab, "Yellow warblers on the crane on Tuesday", "2")
+  fill(tab, "Yellow warblers on the cargo on Wednesday", "2")
+  fill(tab, "Ceruleans in the rigging on Monday", "2")
+  fill(tab, "Ceruleans on the cargo on Monday", "1")
+  for key in ["h", "h"] { tab.press(key) }
+
+  // The crane had 8 in all, with 2 on Tuesday and over 2 on Wednesday, and over 2 on Monday too.
+  expect tab.texts(css(".hint h2")) == ["A Yellow warblers on the crane on Monday"]
+  expect tab.texts(css(".working .amount")) == ["+8", "−1", "−4", "3", "+1", "+2", "3"]
+  expect tab.texts(css(".foot .words")) == ["A is at most", "A is at least"]
+  expect tab.is_visible("Only 3 fits both.")
+}
+
 test "a wrong count is pointed out, without its answer" {
   tab = open_tab("/")
   fill(tab, "Redstarts on the cargo on Tuesday", "2")
