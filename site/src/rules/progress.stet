@@ -29,9 +29,6 @@ pub fn is_solved(puzzle: Puzzle, known: [Count?]) -> Bool {
   if known.has(none) { return false }
   spec counts = known.map(count => Int(count else 0))
   prove completes(known, counts)
-  prove if every i in 0..known.size { known[i] == puzzle.answer[i] } {
-    completes(known, as_ints(puzzle.answer))
-  }
 
   puzzle.tallies.all(tally => tally.standing(puzzle.cells, known) == :met)
 }

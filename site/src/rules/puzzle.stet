@@ -35,7 +35,6 @@ pub fn Puzzle.of(shape: Shape, tallies: [Tally], answer: [Count], reach: Int) ->
   cells = shape.cells()
   if answer.size != cells.size { return none }
   filled = answer.map(count => some(count))
-  prove completes(filled, as_ints(answer))
   if not tallies.all(tally => tally.standing(cells, filled) == :met) { return none }
   steps = try solve(answer, tallies, cells, reach, [])
   Puzzle { shape, cells, tallies, answer, reach, steps }
@@ -89,7 +88,6 @@ fn solve(
   search = Search(tallies, cells, answer)
   var known: List<Count?> = List.filled(cells.size, none), steps = List<Step>()
   while known.has(none) {
-    invariant known.size == cells.size
     invariant every i in 0..cells.size { known[i] is none or known[i] == answer[i] }
     invariant every counts: List<Int> {
       if fits(tallies, cells, counts) { completes(known, counts) }

@@ -14,17 +14,10 @@ proof fn sum_is_limited(terms: [Term], cells: [Cell], counts: [Int]) {
   require every term in terms { is_upper_limit(term) and is_true(term.tally, cells, counts) }
   claim weighed(terms, cells, counts, cells.size) <= terms.sum(term => term.amount())
 
-  if terms.size == 0 {
-    no_terms_weigh_nothing(cells, counts, cells.size)
-  } else {
+  if terms.size > 0 {
     sum_is_limited(terms[..terms.size - 1], cells, counts)
     last_term_adds_its_birds(terms, cells, counts, cells.size)
   }
-}
-
-proof fn no_terms_weigh_nothing(cells: [Cell], counts: [Int], size: Int) {
-  require 0 <= size <= cells.size and counts.size == cells.size
-  claim weighed([], cells, counts, size) == 0
 }
 
 spec fn birds_among(group: Group, cells: [Cell], counts: [Int], size: Int) -> Int {
