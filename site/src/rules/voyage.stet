@@ -10,7 +10,7 @@ import ./tally { Count, Tally }
 // crew make before any are withheld.
 pub table Route | label: Str | shape: Shape                              | reach: Int | remarks: Size {
   harbor        | "Harbor"   | Shape { species: 2, perches: 3, days: 2 } | 2          | 4
-  coast         | "Coast"    | Shape { species: 3, perches: 3, days: 2 } | 3          | 8
+  coast         | "Coast"    | Shape { species: 3, perches: 3, days: 2 } | 2          | 8
   open_sea      | "Open sea" | Shape { species: 3, perches: 3, days: 3 } | 3          | 12
   gale          | "Gale"     | Shape { species: 4, perches: 3, days: 3 } | 4          | 16
 }

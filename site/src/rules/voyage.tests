@@ -82,5 +82,5 @@ test "a voyage's puzzle doesn't change from one release to the next" {
     (tallies.size, tallies.sum(tally => if tally is :total(_, birds) { Int(birds) } else { 0 }))
   })
 
-  expect fingerprints == [(51, 388), (75, 418), (111, 635), (150, 977)]
+  expect fingerprints == [(51, 388), (79, 433), (111, 635), (150, 977)]
 }
