@@ -17,6 +17,7 @@ test "a hint names its tallies, then shows its working, and then enters the coun
   tab.click("Show the working")
   expect tab.texts(css(".working .amount")) == ["+7", "−4", "3"]
   expect tab.texts(css(".foot .words")) == ["A is"]
+  expect tab.count(css(".line:nth-child(2) .subtracted[x='0'][y='7']")) == 1
   tab.click("Enter 3")
   expect grid(tab, 1)[0] == "3 . 4 ." and tab.count(css(".hint")) == 0 and tab.is_focused(first)
   tab.click("Undo")
@@ -57,6 +58,19 @@ test "a squeeze shows a ceiling and a floor" {
   expect tab.texts(css(".working .amount")) == ["+8", "−1", "−4", "3", "+1", "+2", "3"]
   expect tab.texts(css(".foot .words")) == ["A is at most", "A is at least"]
   expect tab.is_visible("Only 3 fits both.")
+}
+
+test "the other blanks in a sum get their letters once the working is shown" {
+  tab = open_tab("/")
+  tab.click("Coast")
+  tab.type("Voyage", "11")
+  tab.click("Hint")
+  expect tab.texts(css(".spot .letter")) == ["A"]
+  tab.click("Show the working")
+  expect tab.texts(css("[aria-label='Redstarts on the crane on Tuesday'] .letter")) == ["B"]
+  expect tab.texts(css(".working .words"))
+    == ["Redstarts on the crane over all days (Bosun)", "A + B is at most"]
+  expect tab.texts(css(".conclusion")) == ["No count is below zero, so A is 0."]
 }
 
 test "a wrong count is pointed out, without its answer" {

@@ -40,3 +40,11 @@ test "notes, jottings and erased counts put no birds on deck" {
   fill(tab, "Birds on the crane on Monday", "7")
   expect drawn(tab, "redstart") == [4, 0, 0] and tab.count(css(".deck [data-species]")) == 8
 }
+
+test "a flock sits on its own perch, at its own species' height" {
+  tab = open_tab("/")
+  expect tab.attribute(css(".flock:has([data-species=yellow])"), "transform")
+    == "translate(1010 82)"
+  expect tab.attribute(css(".flock:has([data-species=redstart])"), "transform")
+    == "translate(440 118)"
+}

@@ -40,3 +40,12 @@ test "a tie breaks a comparison" {
   tab.press("2")
   expect tab.attribute(css(".remark"), "data-standing") == "met"
 }
+
+test "a comparison is marked while a count on either side is selected" {
+  tab = open_tab("/")
+  expect tab.count(css(".remark.related")) == 1
+  tab.click("Redstarts on the cargo on Tuesday")
+  expect tab.count(css(".remark.related")) == 0
+  tab.click("Redstarts in the rigging on Tuesday")
+  expect tab.count(css(".remark.related")) == 1
+}
