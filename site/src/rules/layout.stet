@@ -1,7 +1,7 @@
 // Lays the table out as grids, in any of three ways. Each axis gets one extra place at its end for
 // "all of them", so every group has its own spot: a total sits at the end of the line that it adds
 // up, and the last grid adds up the others.
-import ./table { Day, Group, Perch, Shape, Species }
+import ./table { Cell, Day, Group, Perch, Shape, Species }
 
 pub table Grouping | label: Str {
   day              | "By day"
@@ -55,4 +55,16 @@ pub proof fn no_group_is_shown_twice(grouping: Grouping, shape: Shape, at: Posit
   require at.is_within(grouping.last(shape))
   claim shape.has(grouping.group_at(shape, at))
   claim grouping.position_of(shape, grouping.group_at(shape, at)) == at
+}
+
+// A total counts just the cells that it lines up with: those of its own grid, row and column, or
+// where it's in the last of those, of them all.
+pub proof fn totals_add_up_their_lines(grouping: Grouping, shape: Shape, at: Position, cell: Cell) {
+  require at.is_within(grouping.last(shape)) and shape.has(cell.group())
+
+  spec (last, own) = (grouping.last(shape), grouping.position_of(shape, cell.group()))
+  claim grouping.group_at(shape, at).has(cell)
+    == ((at.grid == own.grid or at.grid == last.grid)
+      and (at.row == own.row or at.row == last.row)
+      and (at.column == own.column or at.column == last.column))
 }

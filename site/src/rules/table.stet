@@ -2,6 +2,8 @@
 
 import json { Json }
 
+part proofs/table
+
 pub table Species | label: Str  | plural: Str {
   yellow          | "Yellow"    | "yellow warblers"
   redstart        | "Redstart"  | "redstarts"
@@ -60,10 +62,21 @@ pub fn Shape.has(self, group: Group) -> Bool {
 
 // Every group, including those of one cell and the one of the whole table.
 pub fn Shape.groups(self) -> List<Group> {
+  claim every group: Group { result.has(group) == @has(group) }
+  claim result.all_distinct(group => group)
+
   var groups = List<Group>()
-  for day in each_and_all(@all_days()) {
-    for species in each_and_all(@all_species()) {
-      for perch in each_and_all(@all_perches()) { groups.push(Group { species, perch, day }) }
+  for d, day in each_and_all(@all_days()) {
+    invariant @lists_first(groups, 20 * d)
+
+    for s, species in each_and_all(@all_species()) {
+      invariant @lists_first(groups, 20 * d + 4 * s)
+
+      for p, perch in each_and_all(@all_perches()) {
+        invariant @lists_first(groups, 20 * d + 4 * s + p)
+
+        groups.push(Group { species, perch, day })
+      }
     }
   }
 
@@ -71,7 +84,21 @@ pub fn Shape.groups(self) -> List<Group> {
 }
 
 // A table of counts is a plain list, which has them in this order.
-pub fn Shape.cells(self) -> List<Cell> { @groups().filter_map(group => group.cell()) }
+pub fn Shape.cells(self) -> List<Cell> {
+  claim @is_listed_by(result)
+
+  groups = @groups()
+  proof keeps_single_cells(groups)
+  groups.filter_map(group => group.cell())
+}
+
+// The list has each of the table's cells once, and no others.
+pub spec fn Shape.is_listed_by(self, cells: [Cell]) -> Bool {
+  cells.all_distinct(cell => cell) and every cell: Cell {
+    cells.has(cell)
+      == (Int(cell.species) < @species and Int(cell.perch) < @perches and Int(cell.day) < @days)
+  }
+}
 
 fn each_and_all<T: Copy>(choices: [T]) -> List<T?> {
   var options = choices.map(choice => some(choice))
