@@ -1,6 +1,6 @@
 // Who took each tally, and how it's put into words.
 import ./table { Group }
-import ./tally { Tally }
+import ./tally { Tally, are_comparable, are_two_days, are_two_perches, are_two_species }
 
 pub table Sailor | title: Str      | habit: Str {
   cook           | "Cook"          | "totaled species"
@@ -24,6 +24,13 @@ pub fn counter_of(group: Group) -> Sailor {
 }
 
 pub fn author_of(tally: Tally) -> Sailor {
+  // A sentence names both sides only on its author's axis, so they can't differ on any other.
+  claim if tally is :more(a, b) and are_comparable(a, b) {
+    (result == :cadet) == are_two_species(a, b)
+      and (result == :mate) == are_two_perches(a, b)
+      and (result == :engineer) == are_two_days(a, b)
+  }
+
   match tally {
     :total(group, _) => counter_of(group)
     :more(larger, smaller) if larger.species != smaller.species => :cadet

@@ -17,6 +17,9 @@ pub type Puzzle {
   // The answer matches every tally exactly, and no other table of whole numbers does.
   claim fits(@tallies, @cells, as_ints(@answer))
   claim determines(@tallies, @cells, @answer)
+  // Its cells and its tallies are those of a table of its shape.
+  claim @shape.is_listed_by(@cells)
+  claim every tally in @tallies { tally.can_be_shown(@shape) }
 
 pub spec fn as_ints(answer: [Count]) -> [Int] { answer.map(count => Int(count)) }
 
@@ -28,12 +31,16 @@ spec fn determines(tallies: [Tally], cells: [Cell], answer: [Count]) -> Bool {
   }
 }
 
-// Returns none unless the tallies are all true of the answer, and lead to it step by step.
+// Returns none unless the tallies can all be shown, are true of the answer, and lead to it step by
+// step.
 pub fn Puzzle.of(shape: Shape, tallies: [Tally], answer: [Count], reach: Int) -> Puzzle? {
-  claim if result is some(puzzle) { puzzle.tallies == tallies and puzzle.answer == answer }
+  claim if result is some(puzzle) {
+    puzzle.shape == shape and puzzle.tallies == tallies and puzzle.answer == answer
+  }
 
   cells = shape.cells()
   if answer.size != cells.size { return none }
+  if not tallies.all(tally => tally.can_be_shown(shape)) { return none }
   filled = answer.map(count => some(count))
   if not tallies.all(tally => tally.standing(cells, filled) == :met) { return none }
   steps = try solve(answer, tallies, cells, reach, [])
@@ -42,7 +49,7 @@ pub fn Puzzle.of(shape: Shape, tallies: [Tally], answer: [Count], reach: Int) ->
 
 // Withholds a tally, unless the rest can't be shown to determine the table without it.
 pub fn Puzzle.withhold(edit self, tally: Tally) {
-  claim @answer == old @answer
+  claim @shape == old @shape and @cells == old @cells and @answer == old @answer
   claim @tallies == old @tallies or @tallies == (old @tallies).filter(other => other != tally)
 
   rest = @tallies.filter(other => other != tally)

@@ -24,3 +24,19 @@ test "there's no puzzle with a false tally, or too few" {
   expect Puzzle.of(shape, single_counts() + [off_by_one], answer, 2) is none
   expect Puzzle.of(shape, single_counts()[1..], answer, 2) is none
 }
+
+test "there's no puzzle with a true tally that the player couldn't be shown" {
+  expect Puzzle.of(shape, single_counts() + [yellow], answer, 2) is not none
+  tally = each(
+    Tally.total(Group { species: :blackpoll }, 0),
+    Tally.more(Group { day: :monday }, Group { day: :wednesday }),
+    Tally.more(Group {}, Group { species: :yellow }),
+    Tally.more(
+      Group { species: :redstart, day: :tuesday },
+      Group { species: :yellow, day: :monday },
+    ),
+  )
+
+  expect tally.standing(shape.cells(), answer.map(count => some(count))) == :met
+  expect Puzzle.of(shape, single_counts() + [tally], answer, 2) is none
+}

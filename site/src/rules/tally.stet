@@ -1,11 +1,43 @@
 // What the crew wrote down, and what it means for a table to match it.
-import ./table { Cell, Group }
+import ./table { Cell, Group, Shape }
 
 // The counts are small, so that each is one key. No tally relies on that limit.
 pub type Count = Int where 0 <= it <= 9
 pub type Total = Int where 0 <= it <= 999
 
 pub type Tally = total(group: Group, birds: Total) | more(larger: Group, smaller: Group)
+
+// A sailor compares like with like: two species, two perches or two days, with all else the same.
+pub fn are_comparable(a: Group, b: Group) -> Bool {
+  claim result == (are_two_species(a, b) or are_two_perches(a, b) or are_two_days(a, b))
+
+  differences = [a.species != b.species, a.perch != b.perch, a.day != b.day]
+  a.axes() == b.axes() and differences.count(differs => differs) == 1
+}
+
+pub spec fn are_two_species(a: Group, b: Group) -> Bool {
+  a.species is not none
+    and b.species is not none
+    and a != b
+    and b == Group { ..a, species: b.species }
+}
+
+pub spec fn are_two_perches(a: Group, b: Group) -> Bool {
+  a.perch is not none and b.perch is not none and a != b and b == Group { ..a, perch: b.perch }
+}
+
+pub spec fn are_two_days(a: Group, b: Group) -> Bool {
+  a.day is not none and b.day is not none and a != b and b == Group { ..a, day: b.day }
+}
+
+// A total needs a spot on the grids, and a comparison needs a sentence that says all of it.
+pub fn Tally.can_be_shown(self, shape: Shape) -> Bool {
+  match self {
+    :total(group, _) => shape.has(group)
+    :more(larger, smaller) =>
+      shape.has(larger) and shape.has(smaller) and are_comparable(larger, smaller)
+  }
+}
 
 pub spec fn birds_in(group: Group, cells: [Cell], counts: [Int]) -> Int {
   require counts.size == cells.size

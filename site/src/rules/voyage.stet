@@ -4,7 +4,7 @@ import random
 import ./crew
 import ./puzzle { Puzzle }
 import ./table { Cell, Group, Shape }
-import ./tally { Count, Tally }
+import ./tally { Count, Tally, are_comparable }
 
 // `reach` is the most tallies that one step may need, and `remarks` is how many close calls the
 // crew make before any are withheld.
@@ -26,6 +26,8 @@ pub data Voyage is Json { route: Route, number: VoyageNumber }
 const likely_counts: List<Count> = [0, 0, 0, 1, 1, 1, 1, 2, 2, 2, 2, 3, 3, 3, 4, 4, 5, 6]
 
 pub fn Voyage.puzzle(self) -> Puzzle {
+  claim result.shape == @route.shape
+
   var rng = random.stream(@number, Int(@route))
   loop {
     puzzle = draw_puzzle(@route, edit rng)
@@ -48,6 +50,8 @@ fn needs_overlaps(puzzle: Puzzle) -> Bool {
 
 // Starts from every total that could be taken, and withholds each that the rest can do without.
 fn draw_puzzle(route: Route, edit rng: random.Rng) -> Puzzle {
+  claim result.shape == route.shape
+
   cells = route.shape.cells()
   answer = cells.map(_ => likely_counts[rng.below(likely_counts.size)])
   var totals = route.shape.groups().map(group => (group, birds_of(group, cells, answer)))
@@ -62,7 +66,7 @@ fn draw_puzzle(route: Route, edit rng: random.Rng) -> Puzzle {
   var tallies = optional + rng.sample(comparisons(totals, 2, 3), 1)
   rng.shuffle(edit tallies)
 
-  var puzzle = Puzzle.of(route.shape, tallies, answer, route.reach) else panic("a tally is false")
+  var puzzle = Puzzle.of(route.shape, tallies, answer, route.reach) else panic("a tally is unfit")
   for tally in optional { puzzle.withhold(tally) }
   puzzle
 }
@@ -87,10 +91,4 @@ fn comparisons(totals: [(Group, Int)], least_lead: Int, most_lead: Int) -> List<
   }
 
   found
-}
-
-// A sailor compares like with like: two species, two perches or two days, with all else the same.
-fn are_comparable(a: Group, b: Group) -> Bool {
-  differences = [a.species != b.species, a.perch != b.perch, a.day != b.day]
-  a.axes() == b.axes() and differences.count(differs => differs) == 1
 }
