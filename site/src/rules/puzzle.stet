@@ -60,6 +60,8 @@ pub fn Puzzle.withhold(edit self, tally: Tally) {
 
 // Returns none if the group's total is withheld.
 pub fn Puzzle.total_of(self, group: Group) -> Total? {
+  claim every birds: Total { (result == birds) == @tallies.has(:total(group, birds)) }
+
   for tally in @tallies {
     if tally is :total(counted, birds) and counted == group { return birds }
   }

@@ -1,8 +1,9 @@
-// What one spot of the grids has to tell the player, given the counts so far.
+// What the player is told of a puzzle: each spot of the grids, and the comparisons under them.
 import ./crew
-import ./puzzle { Puzzle }
+import ./layout { Grouping, Position, every_group_is_shown }
+import ./puzzle { Puzzle, as_ints }
 import ./table { Group }
-import ./tally { Count, Standing, Subtotal, Tally, Total, subtotal }
+import ./tally { Count, Standing, Subtotal, Tally, Total, birds_in, is_true, subtotal }
 
 pub type Reading =
   | count(Count?)
@@ -11,6 +12,11 @@ pub type Reading =
   | withheld(so_far: Subtotal)
 
 pub fn read_spot(puzzle: Puzzle, known: [Count?], group: Group) -> Reading {
+  // It shows the crew's total just when the puzzle has one, and never one that was withheld.
+  claim every birds: Total {
+    (crews_figure(result) == birds) == puzzle.tallies.has(:total(group, birds))
+  }
+
   so_far = subtotal(group, puzzle.cells, known)
   match (puzzle.total_of(group), group.cell()) {
     (some(birds), some(_)) => :photograph(birds)
@@ -18,6 +24,49 @@ pub fn read_spot(puzzle: Puzzle, known: [Count?], group: Group) -> Reading {
       :total(birds, so_far, Tally.total(group, birds).standing(puzzle.cells, known))
     (none, some(_)) => :count(if so_far.blanks == 0 { Count.of(so_far.birds) } else { none })
     (none, none) => :withheld(so_far)
+  }
+}
+
+pub spec fn crews_figure(reading: Reading) -> Total? {
+  match reading {
+    :photograph(birds) | :total(birds, _, _) => birds
+    :count(_) | :withheld(_) => none
+  }
+}
+
+// The comparisons, with each sailor's together.
+pub fn remarks_on(puzzle: Puzzle) -> List<Tally> {
+  claim every tally: Tally {
+    result.has(tally) == (tally is :more(..) and puzzle.tallies.has(tally))
+  }
+
+  puzzle.tallies.filter(tally => tally is :more(..)).sorted_by(tally => Int(crew.author_of(tally)))
+}
+
+// The player has only the grids and the remarks to go by. However the table is grouped, and
+// whatever has been entered, a table that matches those is the answer.
+pub proof fn what_is_shown_has_one_answer(
+  puzzle: Puzzle,
+  grouping: Grouping,
+  known: [Count?],
+  counts: [Int],
+) {
+  require known.size == puzzle.cells.size and counts.size == puzzle.cells.size
+  require every count in counts { count >= 0 }
+  require every tally in remarks_on(puzzle) { is_true(tally, puzzle.cells, counts) }
+  require every at: Position {
+    if at.is_within(grouping.last(puzzle.shape)) {
+      spec group = grouping.group_at(puzzle.shape, at)
+      if crews_figure(read_spot(puzzle, known, group)) is some(birds) {
+        birds_in(group, puzzle.cells, counts) == birds
+      }
+    }
+  }
+
+  claim every i in 0..counts.size { counts[i] == puzzle.answer[i] }
+
+  prove every tally in puzzle.tallies { is_true(tally, puzzle.cells, counts) } by {
+    if tally is :total(group, _) { every_group_is_shown(grouping, puzzle.shape, group) }
   }
 }
 

@@ -4,15 +4,14 @@ import ../cursor
 import ../game
 import ../hints
 import ../rules/crew
+import ../rules/reading { remarks_on }
 import ../rules/tally { Tally }
 import ../rules/working { Term }
 import ./footprint { Footprint }
 import ./labels { SailorIcon }
 
 pub view Remarks() {
-  live remarks = game.puzzle.tallies
-    .filter(tally => tally is :more(..))
-    .sorted_by(tally => Int(crew.author_of(tally)))
+  live remarks = remarks_on(game.puzzle)
 
   <section class="panel remarks" aria-labelledby="remarks-title">
     <h2 id="remarks-title">"Overheard in the mess"</h2>
