@@ -26,9 +26,22 @@ pub fn Logbook.sheet_of(self, voyage: Voyage) -> Sheet { @sheets.get(voyage) els
 pub fn Logbook.open(edit self, voyage: Voyage) {
   claim @voyage() == voyage
   claim identical(@sheets, old @sheets)
+  claim every route: Route {
+    route == voyage.route or @latest_on(route) == (old self).latest_on(route)
+  }
 
   @route = voyage.route
   @numbers[voyage.route] = voyage.number
 }
 
-pub fn Logbook.keep(edit self, voyage: Voyage, sheet: Sheet) { @sheets[voyage] = sheet }
+// Saving one voyage's sheet leaves the others alone, and the player where they were.
+pub fn Logbook.keep(edit self, voyage: Voyage, sheet: Sheet) {
+  claim identical(@sheet_of(voyage), sheet)
+  claim every other: Voyage {
+    other == voyage or identical(@sheet_of(other), (old self).sheet_of(other))
+  }
+
+  claim identical(self, Logbook { ..old self, sheets: @sheets })
+
+  @sheets[voyage] = sheet
+}

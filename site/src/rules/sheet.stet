@@ -19,6 +19,18 @@ pub fn Sheet.new() -> Sheet { Sheet {} }
 
 pub fn Sheet.notes_on(self, cell: Cell) -> List<Count> { @notes.get(cell) else [] }
 
+// Every other spot has the entry, the notes and the jotting that it had before.
+pub spec fn Sheet.differs_only_at(self, spot: Group, before: Sheet) -> Bool {
+  (every cell: Cell {
+    cell.group() == spot
+      or (@entries.get(cell) == before.entries.get(cell)
+        and @notes_on(cell) == before.notes_on(cell))
+  })
+    and every group: Group {
+      group == spot or @jottings.get(group) == before.jottings.get(group)
+    }
+}
+
 // The cell's notes stay under the entry, and come back if it's erased.
 pub fn Sheet.enter(edit self, cell: Cell, count: Count) {
   claim @entries.get(cell) == count
@@ -33,6 +45,15 @@ pub fn Sheet.enter(edit self, cell: Cell, count: Count) {
 
 // Adds a note, or takes it away. Noting on an entry reopens it, with that note showing.
 pub fn Sheet.note(edit self, cell: Cell, count: Count) {
+  claim @entries.get(cell) is none
+  claim @notes_on(cell).has(count)
+    == ((old @entries).has(cell) or not (old self).notes_on(cell).has(count))
+  claim every other: Count {
+    other == count or @notes_on(cell).has(other) == (old self).notes_on(cell).has(other)
+  }
+
+  claim @differs_only_at(cell.group(), old self)
+
   was_entered = @entries.swap_remove(cell) is not none
   was_noted = @notes_on(cell).has(count)
   var notes = @notes_on(cell).filter(other => other != count)
@@ -42,12 +63,29 @@ pub fn Sheet.note(edit self, cell: Cell, count: Count) {
 
 // A second digit goes after the first, and a third starts a new figure.
 pub fn Sheet.jot(edit self, group: Group, digit: Count) {
+  spec earlier = (old @jottings).get(group) else 0
+  claim @jottings.get(group) is some(figure)
+    and figure % 10 == digit
+    and figure / 10 == if earlier < 10 { earlier } else { 0 }
+  claim identical(self, Sheet { ..old self, jottings: @jottings })
+  claim every other: Group {
+    other == group or @jottings.get(other) == (old @jottings).get(other)
+  }
+
   before = @jottings.get(group) else 0
   @jottings[group] = if before <= 9 { before * 10 + digit } else { digit }
 }
 
 // Erases what shows, which for a cell is its entry before its notes.
 pub fn Sheet.erase(edit self, group: Group) {
+  claim match group.cell() {
+    some(cell) => not @entries.has(cell)
+      and @notes_on(cell) == if (old @entries).has(cell) { (old self).notes_on(cell) } else { [] }
+    none => not @jottings.has(group)
+  }
+
+  claim @differs_only_at(group, old self)
+
   if group.cell() is some(cell) {
     if @entries.swap_remove(cell) is none { _ = @notes.swap_remove(cell) }
   } else {
