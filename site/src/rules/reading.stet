@@ -12,9 +12,18 @@ pub type Reading =
   | withheld(so_far: Subtotal)
 
 pub fn read_spot(puzzle: Puzzle, known: [Count?], group: Group) -> Reading {
+  require known.size == puzzle.cells.size
+
   // It shows the crew's total just when the puzzle has one, and never one that was withheld.
   claim every birds: Total {
     (crews_figure(result) == birds) == puzzle.tallies.has(:total(group, birds))
+  }
+
+  // A box of the player's shows its own settled count, or else is blank.
+  claim every i in 0..puzzle.cells.size {
+    if group == puzzle.cells[i].group() and crews_figure(result) is none {
+      result == :count(known[i])
+    }
   }
 
   so_far = subtotal(group, puzzle.cells, known)

@@ -45,6 +45,17 @@ pub spec fn birds_in(group: Group, cells: [Cell], counts: [Int]) -> Int {
   range_list(0, cells.size).sum(i => if group.has(cells[i]) { counts[i] } else { 0 })
 }
 
+// A cell's own group takes in its count and no other.
+pub proof fn one_cell_is_its_count(cells: [Cell], counts: [Int], at: Size) {
+  require counts.size == cells.size and at < cells.size and cells.all_distinct(cell => cell)
+  claim birds_in(cells[at].group(), cells, counts) == counts[at]
+
+  prove every size in 0..=cells.size {
+    range_list(0, size).sum(i => if cells[at].group().has(cells[i]) { counts[i] } else { 0 })
+      == if at < size { counts[at] } else { 0 }
+  }
+}
+
 pub spec fn is_true(tally: Tally, cells: [Cell], counts: [Int]) -> Bool {
   require counts.size == cells.size
 
@@ -73,6 +84,10 @@ pub data Subtotal { birds: Int, blanks: Size }
 
 pub fn subtotal(group: Group, cells: [Cell], known: [Count?]) -> Subtotal {
   require known.size == cells.size
+  claim result.birds
+    == range_list(0, cells.size).sum(i => if group.has(cells[i]) { known[i] else 0 } else { 0 })
+  claim result.blanks
+    == range_list(0, cells.size).count(i => group.has(cells[i]) and known[i] is none)
   claim if every count in known { count is not none } { result.blanks == 0 }
   claim every counts: List<Int> {
     if completes(known, counts) {
