@@ -21,6 +21,10 @@ pub fn hint_for(puzzle: Puzzle, known: [Count?]) -> Hint? {
   // It never passes over a wrong entry.
   claim if result is not some(:mistake(_)) { completes(known, as_ints(puzzle.answer)) }
 
+  // There's a hint until the table is finished, and it's never for a count that's already settled.
+  claim (result is none) == every i in 0..known.size { known[i] == puzzle.answer[i] }
+  claim if result is some(:deduction(step, _)) { known[step.target] is none }
+
   for at, count in known {
     if count is some(entry) and entry != puzzle.answer[at] { return :mistake(at) }
   }

@@ -2,7 +2,7 @@
 import ./search { Search }
 import ./table { Cell, Group, Shape }
 import ./tally { Count, Tally, Total, completes, fits }
-import ./working { Step }
+import ./working { Step, builds_on, stays_enough }
 
 pub type Puzzle {
   pub readonly shape: Shape,
@@ -20,6 +20,8 @@ pub type Puzzle {
   // Its cells and its tallies are those of a table of its shape.
   claim @shape.is_listed_by(@cells)
   claim every tally in @tallies { tally.can_be_shown(@shape) }
+  // In whatever order the counts are found, one of its steps settles another.
+  claim always_lead_on(@steps, @tallies, @cells, @answer)
 
 pub spec fn as_ints(answer: [Count]) -> [Int] { answer.map(count => Int(count)) }
 
@@ -28,6 +30,22 @@ spec fn determines(tallies: [Tally], cells: [Cell], answer: [Count]) -> Bool {
     if fits(tallies, cells, counts) {
       every i in 0..cells.size { counts[i] == answer[i] }
     }
+  }
+}
+
+spec fn always_lead_on(steps: [Step], tallies: [Tally], cells: [Cell], answer: [Count]) -> Bool {
+  answer.size == cells.size and every known: List<Count?> {
+    if completes(known, as_ints(answer)) and known.has(none) {
+      lead_on(steps, tallies, cells, known)
+    }
+  }
+}
+
+spec fn lead_on(steps: [Step], tallies: [Tally], cells: [Cell], known: [Count?]) -> Bool {
+  require known.size == cells.size
+
+  any step in steps {
+    step.is_enough(tallies, cells, known) and known[step.target] is none
   }
 }
 
@@ -72,14 +90,26 @@ pub fn Puzzle.total_of(self, group: Group) -> Total? {
 // Returns the easiest step that the search can find. It passes over a few sound steps that solving
 // the puzzle may have relied on, so those are there to fall back on.
 pub fn Puzzle.next_step(self, known: [Count?]) -> Step? {
-  if Search(@tallies, @cells, @answer).next_step(known, @reach) is some(step) { return step }
+  require known.size == @cells.size
+  claim if completes(known, as_ints(@answer)) and known.has(none) { result is not none }
+  claim if result is some(step) {
+    step.is_enough(@tallies, @cells, known) and known[step.target] is none
+  }
+
+  if Search(@tallies, @cells, @answer).next_step(known, @reach) is some(step)
+      and is_usable(step, @tallies, @cells, known) {
+    return step
+  }
+
   first_usable(@steps, @tallies, @cells, known)
 }
 
+fn is_usable(step: Step, tallies: [Tally], cells: [Cell], known: [Count?]) -> Bool {
+  known[step.target] is none and step.settles(tallies, cells, known) is not none
+}
+
 fn first_usable(steps: [Step], tallies: [Tally], cells: [Cell], known: [Count?]) -> Step? {
-  steps.first_where(
-    step => known[step.target] is none and step.settles(tallies, cells, known) is not none
-  )
+  steps.first_where(step => is_usable(step, tallies, cells, known))
 }
 
 // Solves the table from nothing, and checks each step. Most of the steps that worked before a tally
@@ -93,6 +123,7 @@ fn solve(
 ) -> List<Step>? {
   require answer.size == cells.size
   claim if result is not none { determines(tallies, cells, answer) }
+  claim if result is some(steps) { always_lead_on(steps, tallies, cells, answer) }
 
   search = Search(tallies, cells, answer)
   var known: List<Count?> = List.filled(cells.size, none), steps = List<Step>()
@@ -102,9 +133,22 @@ fn solve(
       if fits(tallies, cells, counts) { completes(known, counts) }
     }
 
+    // A player has either found all that these steps have, or can take one of them.
+    invariant every found: List<Count?> {
+      if completes(found, as_ints(answer)) {
+        builds_on(found, known) or lead_on(steps, tallies, cells, found)
+      }
+    }
+
     step = first_usable(earlier, tallies, cells, known) else try search.next_step(known, reach)
     count = step.settles(tallies, cells, known) else panic("the search proposed a false step")
     if count != answer[step.target] { return none }
+    prove every found: List<Count?> {
+      if builds_on(found, known) { step.is_enough(tallies, cells, found) }
+    } by {
+      stays_enough(step, tallies, cells, known, found)
+    }
+
     known[step.target] = answer[step.target]
     steps.push(step)
   }

@@ -3,6 +3,7 @@
 import ./table { Cell, Group }
 import ./tally { Count, Tally, completes, fits, is_true }
 
+part proofs/progressing
 part proofs/working
 
 pub type Sign = Int where it == -1 or it == 1
@@ -41,6 +42,8 @@ fn is_upper_limit(term: Term) -> Bool { term.tally is :total(..) or term.sign < 
 // blank but the target has a weight of zero or more, so that none of them can make room for it.
 fn most_left(terms: [Term], target: Size, cells: [Cell], known: [Count?]) -> Int? {
   require target < cells.size and known.size == cells.size
+  claim (result is not none) == leaves_no_room(terms, target, cells, known)
+  claim if result is some(most) { most == left_over(terms, target, cells, known, cells.size) }
   claim if result is some(most) {
     every counts: List<Int> {
       if completes(known, counts)
@@ -52,6 +55,8 @@ fn most_left(terms: [Term], target: Size, cells: [Cell], known: [Count?]) -> Int
 
   var settled = 0
   for i, cell in cells {
+    invariant terms.sum(term => term.amount()) - settled
+      == left_over(terms, target, cells, known, i)
     invariant every counts: List<Int> {
       if completes(known, counts) {
         weighed(terms, cells, counts, i)
@@ -80,6 +85,16 @@ pub fn Step.settles(self, tallies: [Tally], cells: [Cell], known: [Count?]) -> I
     }
   }
 
+  // It only returns none for a step that falls short, or where nothing fits at all.
+  claim if result is not none { @is_enough(tallies, cells, known) }
+  claim every counts: List<Int> {
+    if fits(tallies, cells, counts)
+        and completes(known, counts)
+        and @is_enough(tallies, cells, known) {
+      result is not none
+    }
+  }
+
   if @target >= cells.size { return none }
   most = try limit(@ceiling, 1, @target, tallies, cells, known)
   least = if @floor.is_empty() { 0 } else { -try limit(@floor, -1, @target, tallies, cells, known) }
@@ -96,6 +111,8 @@ fn limit(
   known: [Count?],
 ) -> Int? {
   require target < cells.size and known.size == cells.size
+  claim (result is not none) == gives_limit(terms, sign, target, tallies, cells, known)
+  claim if result is some(most) { most == limit_given(terms, sign, target, cells, known) }
   claim if result is some(most) {
     every counts: List<Int> {
       if fits(tallies, cells, counts) and completes(known, counts) { sign * counts[target] <= most }
