@@ -1,6 +1,27 @@
 import random
-import ./explanation { explain }
+import ./explanation { Explanation, explain }
 import ./voyage { Route, Voyage }
+
+// With the answer's counts in place of its letters, the foot of each column has to be true, and the
+// other letters have to lean the way that lets the conclusion drop them.
+fn expect_true_working(puzzle: Puzzle, worked: Explanation, target: Size) {
+  var counts = Map<Text, Int>()
+  for i, cell in puzzle.cells {
+    if worked.letters.get(cell) is some(letter) { counts[letter] = puzzle.answer[i] }
+  }
+
+  expect worked.letters.get(puzzle.cells[target]) == "A" and counts.size == worked.letters.size
+  for column in worked.columns {
+    expect column.unknowns[0].letter == "A" and column.unknowns[0].weight > 0
+    others = column.unknowns[1..]
+    birds = column.unknowns.sum(unknown => unknown.weight * counts[unknown.letter])
+    expect match column.relation {
+      :exactly => birds == column.remainder() and others.is_empty()
+      :at_most => birds <= column.remainder() and others.all(other => other.weight > 0)
+      :at_least => birds >= column.remainder() and others.all(other => other.weight < 0)
+    }
+  }
+}
 
 // Each hint has to be for a blank, and within reach, and its arithmetic has to give its count.
 fn follow_hints(puzzle: Puzzle, start: [Count?]) {
@@ -8,7 +29,9 @@ fn follow_hints(puzzle: Puzzle, start: [Count?]) {
   while known.has(none) {
     some(:deduction(step, count)) = hint_for(puzzle, known) else panic("there's no hint")
     expect known[step.target] is none
-    columns = explain(step, puzzle.cells, known).columns
+    worked = explain(step, puzzle.cells, known)
+    expect_true_working(puzzle, worked, step.target)
+    columns = worked.columns
     expect columns.sum(column => column.terms.size) <= puzzle.reach
     expect columns.all(column => column.conclusion().ends_with(" {count}."))
     known[step.target] = count
@@ -30,6 +53,18 @@ test "hints finish a voyage from any right start" {
       none
     }))
   }
+}
+
+test "hints finish any voyage, whichever counts came first" (voyage: Voyage, found: List<u8>) {
+  set_time_limit(120s)
+  puzzle = voyage.puzzle()
+  var known: List<Count?> = List.filled(puzzle.cells.size, none)
+  for pick in found {
+    at = Int(pick) % known.size
+    known[at] = puzzle.answer[at]
+  }
+
+  follow_hints(puzzle, known)
 }
 
 test "a wrong entry is pointed out before anything is worked out" {
