@@ -6,13 +6,23 @@ import ./hints
 import ./keys
 import ./views/board { Board }
 import ./views/caption { Caption }
-import ./views/controls { Keypad, Toolbar }
+import ./views/controls { GroupingTabs, Keypad, Toolbar, Tools }
 import ./views/deck { Deck }
 import ./views/guide { Guide }
 import ./views/hint_card { HintCard }
 import ./views/landfall { Landfall }
 import ./views/masthead { Masthead }
 import ./views/remarks { Remarks }
+import ./cursor
+
+// These are the only ways to regroup, and each claims that it saves nothing.
+claim never uses cursor.regroup except [GroupingTabs, keys.next_grouping]
+
+// Only these write on the sheet, so no task or tile can do so in answer to a regrouping.
+claim never uses game.save except [keys.press, Keypad, Tools, HintCard]
+
+// Nothing goes around `save`, except to note which voyage is open.
+claim never uses Storage.set except [game.save, game.open]
 
 view Page() {
   <div class="page" on.keydown={keys.press(event)}>

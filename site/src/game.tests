@@ -70,3 +70,34 @@ test "a browser's own shortcut isn't taken for a count" {
   tab.press("control+1")
   expect grid(tab, 1)[0] == ". . 4 ."
 }
+
+test "no way of regrouping changes what's saved, in ink or in pencil, whatever is selected" {
+  set_time_limit(120s)
+  (entered, noted) = ("Redstarts on the cargo on Monday", "Redstarts on the crane on Monday")
+  jotted = "Birds on the crane on Monday"
+  tab = open_tab("/")
+  fill(tab, entered, "2")
+  fill(tab, jotted, "12")
+  tab.click("Notes")
+  fill(tab, noted, "35")
+  if each(false, true) { tab.click("Notes") }
+  saved = tab.stored(:local, "warblers") else panic("nothing was saved")
+
+  for spot in [entered, noted, jotted, first] {
+    tab.click(spot)
+    for (way, title) in [("g", "Yellow"), ("g", "Rigging"), ("g", "Monday")] {
+      tab.press(way)
+      expect tab.texts(css("caption"))[0] == title and tab.stored(:local, "warblers") == saved
+    }
+
+    for (way, title) in [("By perch", "Rigging"), ("By species", "Yellow"), ("By day", "Monday")] {
+      tab.click(way)
+      expect tab.texts(css("caption"))[0] == title and tab.stored(:local, "warblers") == saved
+    }
+
+    for (way, title) in [("end", "Rigging"), ("left", "Yellow"), ("home", "Monday")] {
+      tab.press(way)
+      expect tab.texts(css("caption"))[0] == title and tab.stored(:local, "warblers") == saved
+    }
+  }
+}

@@ -46,13 +46,17 @@ fn run(chosen: Action) {
   match chosen {
     :pencil => game.toggle_pencil()
     :erase => game.erase(cursor.group)
-    :regroup => {
-      cursor.regroup(Grouping.all[(Int(cursor.grouping) + 1) % Grouping.all.size])
-      cursor.focus()
-    }
+    :regroup => next_grouping()
     :hint => hints.ask()
     :close_hint => hints.close()
     :undo => game.step_back()
     :redo => game.step_forward()
   }
+}
+
+pub fn next_grouping() {
+  claim never uses Storage.set
+
+  cursor.regroup(Grouping.all[(Int(cursor.grouping) + 1) % Grouping.all.size])
+  cursor.focus()
 }

@@ -11,42 +11,52 @@ import ../rules/sheet { Sheet }
 
 pub view Toolbar() {
   <div class="toolbar">
-    // The tabs keep the arrow keys to themselves.
-    <div on.keydown={if keys.is_arrow(event) { event.stop_propagation() }}>
-      <tabs.Tabs
-        id="grouping"
-        aria-label="Grouping"
-        items={Grouping.all}
-        selected={cursor.grouping}
-        on.select={cursor.regroup(value)}
-      >
-        view label(grouping) { {grouping.label} }
-      </tabs.Tabs>
-    </div>
+    <GroupingTabs/>
     <Progress/>
-    <div class="tools">
-      <Tool
-        label="Undo"
-        icon={icons.undo_2}
-        disabled={not game.history.can_undo()}
-        on.click={game.step_back()}
-      />
-      <Tool
-        label="Redo"
-        icon={icons.redo_2}
-        disabled={not game.history.can_redo()}
-        on.click={game.step_forward()}
-      />
-      <Tool
-        label="Start over"
-        icon={icons.trash_2}
-        disabled={game.sheet == Sheet()}
-        on.click={game.start_over()}
-      />
-      <button class="primary" disabled={game.is_solved} on.click={hints.ask()}>
-        <Icon name={icons.lightbulb}/>"Hint"
-      </button>
-    </div>
+    <Tools/>
+  </div>
+}
+
+pub view GroupingTabs() {
+  claim never uses Storage.set
+
+  // The tabs keep the arrow keys to themselves.
+  <div on.keydown={if keys.is_arrow(event) { event.stop_propagation() }}>
+    <tabs.Tabs
+      id="grouping"
+      aria-label="Grouping"
+      items={Grouping.all}
+      selected={cursor.grouping}
+      on.select={cursor.regroup(value)}
+    >
+      view label(grouping) { {grouping.label} }
+    </tabs.Tabs>
+  </div>
+}
+
+pub view Tools() {
+  <div class="tools">
+    <Tool
+      label="Undo"
+      icon={icons.undo_2}
+      disabled={not game.history.can_undo()}
+      on.click={game.step_back()}
+    />
+    <Tool
+      label="Redo"
+      icon={icons.redo_2}
+      disabled={not game.history.can_redo()}
+      on.click={game.step_forward()}
+    />
+    <Tool
+      label="Start over"
+      icon={icons.trash_2}
+      disabled={game.sheet == Sheet()}
+      on.click={game.start_over()}
+    />
+    <button class="primary" disabled={game.is_solved} on.click={hints.ask()}>
+      <Icon name={icons.lightbulb}/>"Hint"
+    </button>
   </div>
 }
 
