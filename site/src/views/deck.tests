@@ -1,5 +1,10 @@
+import json
 import test_tabs { BrowserTab, css, open_tab }
 import ../helpers { fill }
+import ../rules/logbook { Logbook }
+import ../rules/sheet { Sheet }
+import ../rules/table { Day }
+import ../rules/voyage { Voyage }
 
 with test_tabs
 
@@ -47,4 +52,32 @@ test "a flock sits on its own perch, at its own species' height" {
     == "translate(1010 82)"
   expect tab.attribute(css(".flock:has([data-species=redstart])"), "transform")
     == "translate(440 118)"
+}
+
+test "the largest table has every count on deck, and in the totals at landfall" {
+  set_time_limit(120s)
+  voyage = Voyage { route: :gale, number: 1 }
+  puzzle = voyage.puzzle()
+  var sheet = Sheet(), logbook = Logbook()
+  for i, cell in puzzle.cells { sheet.enter(cell, puzzle.answer[i]) }
+  logbook.open(voyage)
+  logbook.keep(voyage, sheet)
+  tab = open_tab("/")
+  tab.store(:local, "warblers", json.encode(logbook))
+  tab.reload()
+
+  // The answer has twelve counts for each day, and within those, three for each species.
+  var totals: List<Int> = [0, 0, 0, 0]
+  for d, day in Day.all {
+    tab.click(css(".days button:nth-child({d + 1})"))
+    expect tab.attribute(css(".deck"), "data-day") == day.name
+    for s, species in ["yellow", "redstart", "cerulean", "blackpoll"] {
+      counts = List.filled_by(3, p => Int(puzzle.answer[12 * d + 3 * s + p]))
+      expect drawn(tab, species) == counts
+      totals[s] += counts.sum()
+    }
+  }
+
+  expect tab.texts(css(".landfall b")) == totals.map(birds => "{birds}")
+  expect tab.is_visible("You counted {totals.sum()} warblers over 3 days.")
 }

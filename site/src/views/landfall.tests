@@ -58,6 +58,17 @@ test "a finished table is safe from a stray key, and stays finished" {
   expect tab.count(css(".spot.count")) == 18
 }
 
+// The signed figures in each column of a hint's working have to add up to the one at its foot.
+fn expect_working_adds_up(tab: BrowserTab) {
+  columns = tab.count(css(".working"))
+  expect columns > 0
+  for n in 1..=columns {
+    amounts = tab.texts(css(".working:nth-of-type({n}) .amount"))
+      .map(amount => amount.replace("−", "-").to_int() else panic("it's no number"))
+    expect amounts[..amounts.size - 1].sum() == amounts.last()
+  }
+}
+
 test "following the hints finishes a voyage on the hardest route" {
   set_time_limit(120s)
   tab = open_tab("/")
@@ -65,6 +76,7 @@ test "following the hints finishes a voyage on the hardest route" {
   while not tab.is_disabled("Hint") {
     tab.click("Hint")
     tab.click("Show the working")
+    expect_working_adds_up(tab)
     tab.click(css(".hint .primary"))
   }
 
