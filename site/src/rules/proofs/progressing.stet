@@ -77,6 +77,7 @@ pub proof fn stays_enough(
   require step.is_enough(tallies, cells, known)
   claim step.is_enough(tallies, cells, later)
 
+  // The ceiling can only come down, and the floor can only go up.
   limit_tightens(step.ceiling, 1, step.target, cells, known, later)
   if not step.floor.is_empty() {
     limit_tightens(step.floor, -1, step.target, cells, known, later)
