@@ -3,7 +3,7 @@ import ./crew
 import ./layout { Grouping, Position, every_group_is_shown }
 import ./puzzle { Puzzle, as_ints }
 import ./table { Group }
-import ./tally { Count, Standing, Subtotal, Tally, Total, birds_in, is_true, subtotal }
+import ./tally { Count, Standing, Subtotal, Tally, Total, birds_in, completes, is_true, subtotal }
 
 pub type Reading =
   | count(Count?)
@@ -23,6 +23,15 @@ pub fn read_spot(puzzle: Puzzle, known: [Count?], group: Group) -> Reading {
   claim every i in 0..puzzle.cells.size {
     if group == puzzle.cells[i].group() and crews_figure(result) is none {
       result == :count(known[i])
+    }
+  }
+
+  // A total's tick or cross is true however the blanks are filled.
+  claim if result is :total(birds, _, standing) and standing != :open {
+    every counts: List<Int> {
+      if completes(known, counts) {
+        (birds_in(group, puzzle.cells, counts) == birds) == (standing == :met)
+      }
     }
   }
 

@@ -32,6 +32,12 @@ pub spec fn are_two_days(a: Group, b: Group) -> Bool {
 
 // A total needs a spot on the grids, and a comparison needs a sentence that says all of it.
 pub fn Tally.can_be_shown(self, shape: Shape) -> Bool {
+  claim if result and self is :more(a, b) {
+    shape.has(a)
+      and shape.has(b)
+      and (are_two_species(a, b) or are_two_perches(a, b) or are_two_days(a, b))
+  }
+
   match self {
     :total(group, _) => shape.has(group)
     :more(larger, smaller) =>
