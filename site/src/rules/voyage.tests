@@ -74,6 +74,7 @@ test "every route withholds most totals, and hears from the whole crew" {
 }
 
 // A saved sheet names its voyage and doesn't hold the puzzle, so it would be wrong for a new one.
+// This is only a quick look. test/every_voyage.stet fingerprints every tally of every voyage.
 test "a voyage's puzzle doesn't change from one release to the next" {
   set_time_limit(120s)
   fingerprints = Route.all.map(route => {
