@@ -4,6 +4,7 @@ import widgets/tooltips
 import ./game
 import ./hints
 import ./keys
+import ./rules/logbook { Logbook }
 import ./views/board { Board }
 import ./views/caption { Caption }
 import ./views/controls { GroupingTabs, Keypad, Toolbar, Tools }
@@ -23,6 +24,7 @@ claim never uses game.save except [keys.press, Keypad, Tools, HintCard]
 
 // Nothing goes around `save`, except to note which voyage is open.
 claim never uses Storage.set except [game.save, game.open]
+claim never uses Logbook.keep except [game.save]
 
 view Page() {
   <div class="page" on.keydown={keys.press(event)}>
