@@ -3,12 +3,10 @@ import storage
 import extra/undo
 import ./rules/logbook { Logbook }
 import ./rules/progress
-import ./rules/sheet { Sheet }
+import ./rules/sheet { Change, Sheet }
 import ./rules/table { Cell, Group }
 import ./rules/tally { Count }
 import ./rules/voyage { Route, Voyage, VoyageNumber }
-
-type Change = enter(Cell, Count) | note(Cell, Count) | jot(Group, Count) | erase(Group) | clear
 
 // After another tab has written, an Undo here would erase its work.
 live logbook = storage.slot("warblers", Logbook(), on.outside_change: @history.clear())
@@ -51,35 +49,27 @@ pub fn erase(group: Group) {
   if can_write(group) { apply(:erase(group)) }
 }
 
-pub fn start_over() { apply(:clear) }
+pub fn start_over() { apply(:replace(@sheet, Sheet())) }
 
 pub fn step_back() {
   var earlier = copy @sheet
-  if @history.undo(edit earlier) { save(earlier) }
+  if @history.undo(edit earlier) { save(:replace(@sheet, earlier)) }
 }
 
 pub fn step_forward() {
   var later = copy @sheet
-  if @history.redo(edit later) { save(later) }
+  if @history.redo(edit later) { save(:replace(@sheet, later)) }
 }
 
 // A change that makes no difference isn't a step to undo.
 fn apply(change: Change) {
-  var next = copy @sheet
-  match change {
-    :enter(cell, count) => next.enter(cell, count)
-    :note(cell, count) => next.note(cell, count)
-    :jot(group, digit) => next.jot(group, digit)
-    :erase(group) => next.erase(group)
-    :clear => next = Sheet()
-  }
-
-  if next == @sheet { return }
+  if @sheet.after(change) == @sheet { return }
   @history.record(copy @sheet)
-  save(next)
+  save(change)
 }
 
-fn save(next: Sheet) {
+// The change is made to the newest saved sheet, which this tab may not have heard of yet.
+fn save(change: Change) {
   current = @voyage
-  @logbook.change(it => it.keep(current, next))
+  @logbook.change(it => it.keep(current, change))
 }

@@ -1,6 +1,6 @@
 // All that's saved: where the player is on each route, and the sheet of every voyage begun.
 import json { Json }
-import ./sheet { Sheet }
+import ./sheet { Change, Sheet }
 import ./voyage { Route, Voyage, VoyageNumber }
 
 pub type Logbook {
@@ -34,14 +34,14 @@ pub fn Logbook.open(edit self, voyage: Voyage) {
   @numbers[voyage.route] = voyage.number
 }
 
-// Saving one voyage's sheet leaves the others alone, and the player where they were.
-pub fn Logbook.keep(edit self, voyage: Voyage, sheet: Sheet) {
-  claim identical(@sheet_of(voyage), sheet)
+// Changing one voyage's sheet leaves the others alone, and the player where they were.
+pub fn Logbook.keep(edit self, voyage: Voyage, change: Change) {
+  claim identical(@sheet_of(voyage), (old self).sheet_of(voyage).after(change))
   claim every other: Voyage {
     other == voyage or identical(@sheet_of(other), (old self).sheet_of(other))
   }
 
   claim identical(self, Logbook { ..old self, sheets: @sheets })
 
-  @sheets[voyage] = sheet
+  @sheets[voyage] = @sheet_of(voyage).after(change)
 }

@@ -92,3 +92,31 @@ pub fn Sheet.erase(edit self, group: Group) {
     _ = @jottings.swap_remove(group)
   }
 }
+
+// Undo, Redo and Start over replace the whole sheet, so they say which one the player had seen.
+pub type Change =
+  | enter(Cell, Count)
+  | note(Cell, Count)
+  | jot(Group, Count)
+  | erase(Group)
+  | replace(seen: Sheet, next: Sheet)
+
+pub fn Sheet.after(self, change: Change) -> Sheet {
+  // Whatever else is on the sheet stays, unless the player has seen it all.
+  claim match change {
+    :enter(cell, _) | :note(cell, _) => result.differs_only_at(cell.group(), self)
+    :jot(group, _) | :erase(group) => result.differs_only_at(group, self)
+    :replace(seen, next) => identical(result, if self == seen { next } else { self })
+  }
+
+  var sheet = copy self
+  match change {
+    :enter(cell, count) => sheet.enter(cell, count)
+    :note(cell, count) => sheet.note(cell, count)
+    :jot(group, digit) => sheet.jot(group, digit)
+    :erase(group) => sheet.erase(group)
+    :replace(seen, next) => if self == seen { sheet = next }
+  }
+
+  sheet
+}

@@ -2,7 +2,6 @@ import json
 import test_tabs { BrowserTab, css, open_tab }
 import ../helpers { fill }
 import ../rules/logbook { Logbook }
-import ../rules/sheet { Sheet }
 import ../rules/table { Day }
 import ../rules/voyage { Voyage }
 
@@ -58,10 +57,9 @@ test "the largest table has every count on deck, and in the totals at landfall" 
   set_time_limit(120s)
   voyage = Voyage { route: :gale, number: 1 }
   puzzle = voyage.puzzle()
-  var sheet = Sheet(), logbook = Logbook()
-  for i, cell in puzzle.cells { sheet.enter(cell, puzzle.answer[i]) }
+  var logbook = Logbook()
   logbook.open(voyage)
-  logbook.keep(voyage, sheet)
+  for i, cell in puzzle.cells { logbook.keep(voyage, :enter(cell, puzzle.answer[i])) }
   tab = open_tab("/")
   tab.store(:local, "warblers", json.encode(logbook))
   tab.reload()
