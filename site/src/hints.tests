@@ -100,3 +100,11 @@ test "a hint that closes under the pointer leaves nothing lit" {
   tab.press("3")
   expect tab.count(css(".spot.lit")) == 0
 }
+
+test "the focus goes with the cursor to a hint's box" {
+  tab = open_tab("/")
+  tab.click("Redstarts on the cargo on Tuesday")
+  for key in ["h", "escape"] { tab.press(key) }
+  expect tab.attribute(css(".spot.selected"), "aria-label") == first
+  expect tab.is_focused(first)
+}
