@@ -34,6 +34,7 @@ task start_afresh {
 
   (@selected, @pointed, @pinned) = (none, none, none)
   @last_grouping = @grouping
+  bring_focus()
 }
 
 pub fn regroup(chosen: Grouping) {
@@ -43,7 +44,15 @@ pub fn regroup(chosen: Grouping) {
   if chosen != @grouping { (@last_grouping, @grouping) = (@grouping, chosen) }
 }
 
-pub fn select(chosen: Group) { (@selected, @pinned) = (chosen, none) }
+pub fn select(chosen: Group) {
+  (@selected, @pinned) = (chosen, none)
+  bring_focus()
+}
+
+// A spot that kept the focus would still look selected. Any other control may keep it.
+fn bring_focus() {
+  if Window.find(".spot", "id").any(((_, has_focus)) => has_focus) { focus() }
+}
 
 pub fn point_at(tally: Tally?) { @pointed = tally }
 

@@ -28,6 +28,7 @@ pub view Spot(group: Group) {
     aria-description={@reading.sentence(group)}
     tabindex={if @is_selected { 0 } else { -1 }}
     on.click={cursor.select(group)}
+    on.focus={if not @is_selected { cursor.select(group) }}
   >
     if hints.letter_of(group) is some(letter) { <span class="letter">{letter}</span> }
     match @reading {
