@@ -39,3 +39,12 @@ test "a missing total adds up the player's counts, but never replaces a jotting"
   fill(tab, "Yellow warblers on the cargo on Monday", "3")
   expect grid(tab, 1) == ["1 3 4 8", "4 . 2 9", "7 . 12 ."]
 }
+
+test "a missing total of over a hundred birds can be jotted" {
+  tab = open_tab("/")
+  tab.click("Gale")
+  tab.type("Voyage", "116")
+  fill(tab, "Birds aboard over all days", "102")
+  tab.reload()
+  expect tab.texts(css(".jotting")) == ["102"]
+}
