@@ -1,4 +1,5 @@
-// Makes all 3,996 voyages, finishes each by its hints, and checks that none has changed.
+// Makes all 3,996 voyages, finishes each by its hints, jots its missing totals, and checks that
+// none has changed.
 import codec
 import json
 import parallel
@@ -8,6 +9,7 @@ import /site/src/rules/hint { hint_for }
 import /site/src/rules/progress { is_solved, settled_counts }
 import /site/src/rules/puzzle { Puzzle }
 import /site/src/rules/sheet { Sheet }
+import /site/src/rules/tally { subtotal }
 import /site/src/rules/voyage { Route, Voyage }
 
 // How many counts a route has, the most tallies that a step may need, and its puzzles' fingerprint.
@@ -61,7 +63,7 @@ fn check_puzzle(puzzle: Puzzle, counts: Int, reach: Int) {
   var sheet = Sheet()
   loop {
     known = settled_counts(puzzle, sheet)
-    if is_solved(puzzle, known) { return }
+    if is_solved(puzzle, known) { break }
     some(:deduction(step, count)) = hint_for(puzzle, known)
       else fail Fault { reason: "has no hint" }
     if known[step.target] is not none { fail Fault { reason: "has a hint for a settled count" } }
@@ -76,6 +78,22 @@ fn check_puzzle(puzzle: Puzzle, counts: Int, reach: Int) {
     }
 
     sheet.enter(puzzle.cells[step.target], count)
+  }
+
+  check_jottings(puzzle)
+}
+
+// A player who works out a missing total has to be able to type it in its place.
+fn check_jottings(puzzle: Puzzle) {
+  filled = puzzle.answer.map(count => some(count))
+  for group in puzzle.shape.groups() {
+    if group.cell() is not none or puzzle.total_of(group) is not none { continue }
+    birds = subtotal(group, puzzle.cells, filled).birds
+    var sheet = Sheet()
+    for digit in "{birds}".bytes { sheet.jot(group, digit - '0') }
+    if sheet.jottings.get(group) != birds {
+      fail Fault { reason: "has a missing total of {birds} that can't be jotted" }
+    }
   }
 }
 

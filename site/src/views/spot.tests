@@ -44,6 +44,7 @@ test "a missing total of over a hundred birds can be jotted" {
   tab = open_tab("/")
   tab.click("Gale")
   tab.type("Voyage", "116")
+  tab.press("enter")
   fill(tab, "Birds aboard over all days", "102")
   tab.reload()
   expect tab.texts(css(".jotting")) == ["102"]
