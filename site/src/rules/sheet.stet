@@ -5,7 +5,7 @@ import ./table { Cell, Group }
 import ./tally { Count }
 
 // A working figure, in the place of a total that was withheld.
-pub type Jotting = Int where 0 <= it <= 99
+pub type Jotting = Int where 0 <= it <= 199
 
 pub type Sheet {
   pub readonly entries: Map<Cell, Count> = Map(),
@@ -61,19 +61,25 @@ pub fn Sheet.note(edit self, cell: Cell, count: Count) {
   if notes.is_empty() { _ = @notes.swap_remove(cell) } else { @notes[cell] = notes.sorted() }
 }
 
-// A second digit goes after the first, and a third starts a new figure.
+// Only the grand total ever passes 99. The limits are low so that typing over a figure replaces it.
+fn largest_jotting(group: Group) -> Jotting {
+  if group == Group {} { 199 } else { 99 }
+}
+
+// A digit goes on the end of the figure, or starts a new one if that would be too large.
 pub fn Sheet.jot(edit self, group: Group, digit: Count) {
   spec earlier = (old @jottings).get(group) else 0
   claim @jottings.get(group) is some(figure)
     and figure % 10 == digit
-    and figure / 10 == if earlier < 10 { earlier } else { 0 }
+    and figure / 10
+      == if earlier < 10 or (earlier < 20 and group == Group {}) { earlier } else { 0 }
   claim identical(self, Sheet { ..old self, jottings: @jottings })
   claim every other: Group {
     other == group or @jottings.get(other) == (old @jottings).get(other)
   }
 
-  before = @jottings.get(group) else 0
-  @jottings[group] = if before <= 9 { before * 10 + digit } else { digit }
+  longer = 10 * (@jottings.get(group) else 0) + digit
+  @jottings[group] = if longer <= largest_jotting(group) { longer } else { digit }
 }
 
 // Erases what shows, which for a cell is its entry before its notes.

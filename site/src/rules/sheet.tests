@@ -27,9 +27,18 @@ test "a note on an entry reopens it, and shows even if it was there underneath" 
 }
 
 test "a jotting has up to two digits" {
+  monday = Group { day: :monday }
   var sheet = Sheet()
-  for digit in [0, 1, 2] { sheet.jot(Group {}, digit) }
-  expect sheet.jottings.get(Group {}) == 12
-  sheet.jot(Group {}, 7)
-  expect sheet.jottings.get(Group {}) == 7
+  for digit in [0, 1, 2] { sheet.jot(monday, digit) }
+  expect sheet.jottings.get(monday) == 12
+  sheet.jot(monday, 7)
+  expect sheet.jottings.get(monday) == 7
+}
+
+test "the grand total's jotting goes up to 199, and then starts again" {
+  var sheet = Sheet()
+  for figure in [199, 20, 84, 100, 7] {
+    for digit in "{figure}".bytes { sheet.jot(Group {}, digit - '0') }
+    expect sheet.jottings.get(Group {}) == figure
+  }
 }
