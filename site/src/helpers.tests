@@ -22,3 +22,10 @@ pub fn fill(tab: BrowserTab, name: Str, digits: Str) {
 pub fn notes(tab: BrowserTab, name: Str) -> List<Text> {
   tab.texts(css("[aria-label='{name}'] .notes i"))
 }
+
+// Presses a key, and lets go after five repeats.
+pub fn hold(tab: BrowserTab, key: Str) {
+  tab.key_down(key)
+  for _ in 0..5 { tab.key_repeat(key) }
+  tab.key_up(key)
+}
