@@ -1,4 +1,4 @@
-import test_tabs { css, open_tab }
+import test_tabs { BrowserTab, css, open_tab }
 import ./helpers { fill, grid, hold, notes }
 
 with test_tabs
@@ -23,4 +23,64 @@ test "holding Backspace erases an entry but not its notes, and G and N act once 
   expect tab.texts(css("caption")) == ["Yellow", "Redstart", "All species"]
   hold(tab, "n")
   expect tab.attribute("Notes", "aria-pressed") == "true"
+}
+
+// An entry over two notes, so that a second erasure would show.
+fn begin(browser: Str) -> BrowserTab {
+  tab = open_tab("/", browser: browser)
+  for key in ["n", "2", "3", "n", "3"] { tab.press(key) }
+  tab
+}
+
+// Comparing after every repeat keeps a toggle from coming round to the right place by luck.
+fn expect_same_as_one_press(held: BrowserTab, pressed: BrowserTab, key: Str) {
+  pressed.press(key)
+  held.key_down(key)
+  for _ in 0..2 {
+    held.key_repeat(key)
+    expect held.screen() == pressed.screen()
+    expect held.stored(:local, "warblers") == pressed.stored(:local, "warblers")
+  }
+}
+
+test "holding a digit, or the key of any command but Undo and Redo, is the same as one press" {
+  set_time_limit(120s)
+  others = (commands + synonyms).filter(command => command.id is not :undo | :redo)
+  (held, pressed) = (begin("held"), begin("pressed"))
+  for tab in [held, pressed] { tab.press("n") }
+  expect_same_as_one_press(held, pressed, each(others.map(it => "{it.keys}") + ["7"]))
+}
+
+test "holding Enter on a button that writes or hints is the same as one press" {
+  set_time_limit(120s)
+  button = each("Hint", "Show the working", "Erase", "Notes", "7")
+  (held, pressed) = (begin("held"), begin("pressed"))
+  for tab in [held, pressed] {
+    tab.press(if button == "Show the working" { "h" } else { "n" })
+    tab.focus(button)
+  }
+
+  expect_same_as_one_press(held, pressed, "enter")
+}
+
+test "the arrows, Undo and Redo repeat" {
+  tab = open_tab("/")
+  fill(tab, first, "12345678")
+  tab.key_down("control")
+  hold(tab, "z")
+  expect grid(tab, 1)[0] == "2 . 4 ."
+  hold(tab, "y")
+  expect grid(tab, 1)[0] == "8 . 4 ."
+  tab.key_up("control")
+  hold(tab, "right")
+  expect tab.is_focused("Yellow warblers on the crane on Tuesday")
+}
+
+test "typing in the voyage's number repeats" {
+  tab = open_tab("/")
+  tab.type("Voyage", "12")
+  hold(tab, "7")
+  expect tab.value("Voyage") == "12777777"
+  hold(tab, "backspace")
+  expect tab.value("Voyage") == "12"
 }
