@@ -29,7 +29,12 @@ var listener = shortcuts.Listener()
 
 pub fn press(event: KeyEvent) {
   if event.in_text_field { return }
-  if @listener.press(event, commands + synonyms) is some(chosen) { return run(chosen) }
+  if @listener.press(event, commands + synonyms) is some(chosen) {
+    // Only these two are safe to repeat while their keys are held, since each reverses the other.
+    if not event.repeat or chosen is :undo | :redo { run(chosen) }
+    return
+  }
+
   if event.ctrl or event.meta or event.alt { return }
 
   if event.key.parse_digits(10) is some(number) and Count.of(number) is some(digit) {
