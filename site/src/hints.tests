@@ -108,3 +108,15 @@ test "the focus goes with the cursor to a hint's box" {
   expect tab.attribute(css(".spot.selected"), "aria-label") == first
   expect tab.is_focused(first)
 }
+
+test "a hint doesn't come back when a count is erased, or its voyage is opened again" {
+  tab = open_tab("/")
+  for key in ["h", "h", "5", "backspace"] { tab.press(key) }
+  expect tab.count(css(".hint")) == 0
+  tab.press("h")
+  expect tab.texts(css(".hint li")) == ["Lookout: Birds in the rigging on Monday: 7."]
+  expect tab.count(css(".working")) == 0
+  tab.press("h")
+  for label in ["Next voyage", "Previous voyage"] { tab.click(label) }
+  expect tab.count(css(".hint")) == 0
+}
