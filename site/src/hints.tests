@@ -1,9 +1,10 @@
-import test_tabs { css, open_tab }
+import test_tabs { BrowserTab, css, open_tab }
 import ./helpers { fill, grid }
 
 with test_tabs
 
 const first = "Yellow warblers in the rigging on Monday"
+const second = "Redstarts on the cargo on Monday"
 
 test "a hint names its tallies, then shows its working, and then enters the count in ink" {
   tab = open_tab("/")
@@ -119,4 +120,55 @@ test "a hint doesn't come back when a count is erased, or its voyage is opened a
   tab.press("h")
   for label in ["Next voyage", "Previous voyage"] { tab.click(label) }
   expect tab.count(css(".hint")) == 0
+}
+
+type Detour = entry | erasure | undo | start_over | voyage | route | escape | close_button
+
+// Each of these closes a hint, and `come_back` then puts the table back as it was.
+fn leave(tab: BrowserTab, detour: Detour) {
+  match detour {
+    :entry => fill(tab, first, "5")
+    :erasure => for label in [second, "Erase"] { tab.click(label) }
+    :undo => tab.click("Undo")
+    :start_over => tab.click("Start over")
+    :voyage => tab.click("Next voyage")
+    :route => tab.click("Coast")
+    :escape => tab.press("escape")
+    :close_button => tab.click("Close the hint")
+  }
+}
+
+fn come_back(tab: BrowserTab, detour: Detour) {
+  match detour {
+    :entry | :start_over => tab.click("Undo")
+    :erasure => tab.press("2")
+    :undo => tab.click("Redo")
+    :voyage => tab.click("Previous voyage")
+    :route => tab.click("Harbor")
+    :escape | :close_button => for label in ["Undo", "Redo"] { tab.click(label) }
+  }
+}
+
+fn expect_hint_stays_closed(tab: BrowserTab, closer: BrowserTab, detour: Detour, asks: Int) {
+  fill(closer, second, "2")
+  for _ in 0..asks { tab.press("h") }
+  expect tab.count(css(".hint")) == 1
+  leave(closer, detour)
+  expect tab.count(css(".hint")) == 0
+  come_back(closer, detour)
+  expect tab.texts(css(".entry")) == ["2"] and tab.count(css(".hint, .cited, .letter")) == 0
+  tab.press("h")
+  expect tab.count(css(".nudge")) == 1 and tab.count(css(".working")) == 0
+}
+
+test "whatever closes a hint, it stays closed, and the next one starts with its tallies" {
+  set_time_limit(120s)
+  tab = open_tab("/")
+  expect_hint_stays_closed(tab, tab, each(Detour.all), each(1, 2))
+}
+
+test "that's so when another tab closes it too" {
+  set_time_limit(120s)
+  detour = each(Detour.entry, Detour.erasure, Detour.start_over)
+  expect_hint_stays_closed(open_tab("/"), open_tab("/"), detour, each(1, 2))
 }
