@@ -15,6 +15,13 @@ var request: Request? = none
 live is_current =
   @request is some(request) and request.voyage == game.voyage and request.known == game.known
 
+// Otherwise the hint would open again if the counts came back to what they were.
+task forget_closed_hint {
+  run while @request is not none and not @is_current
+
+  close()
+}
+
 pub live current: Hint? = if @is_current { hint_for(game.puzzle, game.known) } else { none }
 pub live shows_working = @is_current and (@request?.shows_working else false)
 pub live target: Group? = @current.map(hint => game.puzzle.cells[hint.target()].group())
