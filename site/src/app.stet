@@ -23,8 +23,12 @@ claim never uses cursor.regroup except [GroupingTabs, keys.next_grouping]
 claim never uses game.save except [keys.press, Keypad, Tools, HintCard]
 
 // Nothing goes around `save`, except to note which voyage is open.
-claim never uses Storage.set except [game.save, game.open]
+claim never uses Storage.set except [game.save, game.open, game.move_bookmark]
 claim never uses Logbook.keep except [game.save]
+
+// Only this tab's own controls choose a voyage, so a reload or news from another tab never does.
+claim never uses game.open except [Masthead, Landfall]
+claim never uses Logbook.open except [game.open]
 
 view Page() {
   <div class="page" on.keydown={keys.press(event)}>

@@ -8,28 +8,58 @@ import ./rules/table { Cell, Group }
 import ./rules/tally { Count }
 import ./rules/voyage { Route, Voyage, VoyageNumber }
 
-// After another tab has written, an Undo here would erase its work.
-live logbook = storage.slot("warblers", Logbook(), on.outside_change: @history.clear())
+live logbook = storage.slot("warblers", Logbook(), on.outside_change: hear_other_tab())
+
+// The logbook is shared by every tab, but this is one tab's own, and outlasts a reload.
+live bookmark = storage.slot("voyage", Logbook().voyage(), area: :session, shows_notice: false)
+
+pub var voyage = @bookmark.found else @logbook.value.voyage()
 
 pub var history = undo.History<Sheet>.new()
 
 // Whether a digit is written as a note, in place of an entry.
 pub var is_pencil = false
 
-pub live voyage = @logbook.value.voyage()
 pub live sheet = @logbook.value.sheet_of(@voyage)
 pub live puzzle = @voyage.puzzle()
 pub live known = progress.settled_counts(@puzzle, @sheet)
 pub live is_solved = progress.is_solved(@puzzle, @known)
 
-pub fn take_route(route: Route) { open(@logbook.value.latest_on(route)) }
+// The sheet as this tab last left it, by which to tell whether another tab has changed it.
+var last_sheet = copy @sheet
+
+// This also marks the voyage that a new tab starts on, though it wasn't chosen there.
+task move_bookmark {
+  restart on @voyage
+
+  @bookmark.set(@voyage)
+}
+
+fn hear_other_tab() {
+  if @sheet != @last_sheet { take_up_sheet() }
+}
+
+// Undo was about the sheet that this one replaces, and would erase the work on this one.
+fn take_up_sheet() {
+  @last_sheet = copy @sheet
+  @history.clear()
+}
+
+pub fn take_route(route: Route) {
+  if route == @voyage.route { return }
+
+  // This tab may not have heard of the latest choice yet.
+  @logbook.read_again()
+  open(@logbook.value.latest_on(route))
+}
 
 pub fn sail_to(number: VoyageNumber) { open(Voyage { ..@voyage, number }) }
 
 fn open(chosen: Voyage) {
   if chosen == @voyage { return }
   @logbook.change(it => it.open(chosen))
-  @history.clear()
+  @voyage = chosen
+  take_up_sheet()
 }
 
 // The crew's tallies can't be written over, and nor can a finished table.
@@ -72,4 +102,5 @@ fn apply(change: Change) {
 fn save(change: Change) {
   current = @voyage
   @logbook.change(it => it.keep(current, change))
+  @last_sheet = copy @sheet
 }

@@ -29,3 +29,8 @@ pub fn hold(tab: BrowserTab, key: Str) {
   for _ in 0..5 { tab.key_repeat(key) }
   tab.key_up(key)
 }
+
+// The route and the number in the masthead, such as "Harbor 1".
+pub fn voyage_of(tab: BrowserTab) -> Text {
+  "{tab.texts(css(".masthead [aria-pressed=true]")).join(", ")} {tab.value("Voyage")}"
+}

@@ -1,4 +1,4 @@
-// All that's saved: where the player is on each route, and the sheet of every voyage begun.
+// What the tabs share: the voyages that were last chosen, and the sheet of every voyage begun.
 import json { Json }
 import ./sheet { Change, Sheet }
 import ./voyage { Route, Voyage, VoyageNumber }
@@ -13,11 +13,12 @@ pub Logbook is Json
 
 pub fn Logbook.new() -> Logbook { Logbook {} }
 
-// The voyage that was last open on a route.
+// The voyage that was last chosen on a route.
 pub fn Logbook.latest_on(self, route: Route) -> Voyage {
   Voyage { route, number: @numbers.get(route) else 1 }
 }
 
+// The voyage that was last chosen in any tab, which is where a new tab starts.
 pub fn Logbook.voyage(self) -> Voyage { @latest_on(@route) }
 
 pub fn Logbook.sheet_of(self, voyage: Voyage) -> Sheet { @sheets.get(voyage) else Sheet() }
@@ -34,7 +35,7 @@ pub fn Logbook.open(edit self, voyage: Voyage) {
   @numbers[voyage.route] = voyage.number
 }
 
-// Changing one voyage's sheet leaves the others alone, and the player where they were.
+// Changing one voyage's sheet leaves the others alone, and chooses no voyage.
 pub fn Logbook.keep(edit self, voyage: Voyage, change: Change) {
   claim identical(@sheet_of(voyage), (old self).sheet_of(voyage).after(change))
   claim every other: Voyage {

@@ -1,0 +1,100 @@
+// Each tab has its own voyage.
+import test_tabs { css, open_blank_tab, open_tab }
+import ./helpers { fill, grid, notes, voyage_of }
+
+with test_tabs
+
+const first = "Yellow warblers in the rigging on Monday"
+const second = "Redstarts on the cargo on Monday"
+
+test "opening a voyage moves only that tab, and a reload neither moves a tab nor is a choice" {
+  (tab, other) = (open_tab("/"), open_tab("/"))
+  fill(tab, first, "3")
+  other.click("Gale")
+  fill(other, first, "2")
+  expect voyage_of(tab) == "Harbor 1" and tab.texts(css(".entry")) == ["3"]
+  tab.click("Undo")
+  expect tab.count(css(".entry")) == 0 and other.texts(css(".entry")) == ["2"]
+
+  tab.reload()
+  expect voyage_of(tab) == "Harbor 1"
+  newest = open_tab("/")
+  expect voyage_of(newest) == "Gale 1" and newest.texts(css(".entry")) == ["2"]
+}
+
+test "a tab that has never chosen or written anything keeps its voyage too" {
+  other = open_tab("/")
+  other.click("Coast")
+  tab = open_tab("/")
+  other.click("Next voyage")
+  tab.reload()
+  expect voyage_of(tab) == "Coast 1"
+}
+
+test "a route's button goes to its last chosen voyage, unless the tab is already on that route" {
+  (tab, other) = (open_tab("/"), open_tab("/"))
+  for label in ["Next voyage", "Coast"] { other.click(label) }
+  fill(tab, first, "3")
+  tab.click("Harbor")
+  expect voyage_of(tab) == "Harbor 1" and tab.is_enabled("Undo")
+  expect voyage_of(open_tab("/")) == "Coast 1"
+
+  for label in ["Coast", "Harbor"] { tab.click(label) }
+  expect voyage_of(tab) == "Harbor 2" and voyage_of(open_tab("/")) == "Harbor 2"
+}
+
+test "a tab that's behind on another voyage keeps its Undo, and finds the latest choice" {
+  (tab, other) = (open_tab("/"), open_tab("/", browser: "other"))
+  fill(tab, first, "34")
+  other.store(:local, "warblers", tab.stored(:local, "warblers"))
+  for label in ["Coast", "Next voyage", "7"] { other.click(label) }
+  tab.store(:local, "warblers", other.stored(:local, "warblers"), is_heard: false)
+  if each(true, false) {
+    tab.click("Undo")
+    expect tab.texts(css(".entry")) == ["3"] and tab.is_enabled("Undo") and tab.is_enabled("Redo")
+  }
+
+  tab.click("Coast")
+  expect voyage_of(tab) == "Coast 2" and tab.texts(css(".entry")) == ["7"]
+}
+
+test "nothing that another tab does on another voyage changes this one" {
+  set_time_limit(120s)
+  (tab, other) = (open_tab("/"), open_tab("/"))
+  fill(tab, second, "25")
+  for key in ["control+z", "h", "h", "down"] { tab.press(key) }
+  shown = tab.texts(css("main"))
+  for label in ["Next voyage", "Coast", "7", "Undo", "Redo", "Erase", "Notes", "4", "Start over"] {
+    other.click(label)
+    expect voyage_of(tab) == "Harbor 1" and tab.texts(css("main")) == shown
+    expect tab.is_focused("Redstarts in the rigging on Monday") and tab.is_visible("Enter 3")
+    expect tab.is_enabled("Undo") and tab.is_enabled("Redo")
+  }
+}
+
+test "voyages can be opened when the browser can't save" {
+  tab = open_blank_tab()
+  tab.set_storage_full(true)
+  tab.visit("/")
+  for label in ["Next voyage", "Coast", "Harbor"] { tab.click(label) }
+  expect voyage_of(tab) == "Harbor 2"
+}
+
+// The page wrote this when all tabs shared one voyage.
+const earlier_save =
+  `{"route":"gale","numbers":[["harbor",2],["gale",2]],"sheets":[[{"route":"harbor","number":1},`
+    + `{"entries":[[{"species":"yellow","perch":"rigging","day":"monday"},3]],"notes":[],`
+    + `"jottings":[[{"perch":"crane","day":"monday"},12]]}],[{"route":"gale","number":1},`
+    + `{"entries":[],"notes":[[{"species":"yellow","perch":"rigging","day":"monday"},[2]]],`
+    + `"jottings":[]}]]}`
+
+test "a save from the earlier page opens on its voyage, with all of its sheets" {
+  tab = open_blank_tab()
+  tab.store(:local, "warblers", earlier_save)
+  tab.visit("/")
+  expect voyage_of(tab) == "Gale 2"
+  tab.click("Previous voyage")
+  expect notes(tab, first) == ["2"]
+  for label in ["Harbor", "Previous voyage"] { tab.click(label) }
+  expect grid(tab, 1) == ["3 . 4 .", "4 . . 9", "7 . 12 ."]
+}
