@@ -1,4 +1,5 @@
 // Warblers on the Cargo Deck: a puzzle of overlapping bird counts.
+import widgets/dialog
 import widgets/tabs
 import widgets/tooltips
 import ./game
@@ -30,6 +31,9 @@ claim never uses Logbook.keep except [game.save]
 claim never uses game.open except [Masthead, Landfall]
 claim never uses Logbook.open except [game.open]
 
+// A sheet is only cleared once the player has agreed.
+claim before game.clear(_) { dialog.confirm returned true }
+
 view Page() {
   <div class="page" on.keydown={keys.press(event)}>
     <Masthead/>
@@ -49,6 +53,7 @@ view Page() {
         <Remarks/>
       </div>
     </main>
+    <dialog.ConfirmDialog/>
     <tooltips.Tooltips/>
   </div>
 }

@@ -1,6 +1,7 @@
 // The puzzle that's being played, and what the player has written on it.
 import storage
 import extra/undo
+import widgets/dialog
 import ./rules/logbook { Logbook }
 import ./rules/progress
 import ./rules/sheet { Change, Sheet }
@@ -79,7 +80,28 @@ pub fn erase(group: Group) {
   if can_write(group) { apply(:erase(group)) }
 }
 
-pub fn start_over() { apply(:replace(@sheet, Sheet())) }
+// The question is about the sheet that's on show, so it closes if that changes.
+pub action start_over() {
+  skip if running
+
+  (asked, seen) = (@voyage, copy @sheet)
+  await race(
+    () => if await agrees_to_clear(asked) { clear(seen) },
+    () => { await until @voyage != asked or @sheet != seen },
+  )
+}
+
+fn agrees_to_clear(asked: Voyage) -> Bool {
+  await dialog.confirm(
+    "Start over on {asked.route.label}, voyage {asked.number}?",
+    detail: "This clears the counts, notes and jottings that you've written on its sheet.",
+    accept: "Clear the sheet",
+    decline: "Keep my work",
+    is_destructive: true,
+  )
+}
+
+fn clear(seen: Sheet) { apply(:replace(seen, Sheet())) }
 
 pub fn step_back() {
   var earlier = copy @sheet

@@ -1,5 +1,5 @@
 import test_tabs { css, open_tab }
-import ./helpers { grid, notes, fill }
+import ./helpers { clear_sheet, grid, notes, fill }
 
 with test_tabs
 
@@ -55,7 +55,7 @@ test "undo goes back one real change at a time, even past starting over" {
   fill(tab, first, "133")
   tab.click("By perch")
   tab.click("By day")
-  tab.click("Start over")
+  clear_sheet(tab)
   expect grid(tab, 1)[0] == ". . 4 ." and tab.is_disabled("Start over")
   tab.click("Undo")
   expect grid(tab, 1)[0] == "3 . 4 ."

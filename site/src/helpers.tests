@@ -34,3 +34,7 @@ pub fn hold(tab: BrowserTab, key: Str) {
 pub fn voyage_of(tab: BrowserTab) -> Text {
   "{tab.texts(css(".masthead [aria-pressed=true]")).join(", ")} {tab.value("Voyage")}"
 }
+
+pub fn clear_sheet(tab: BrowserTab) {
+  for label in ["Start over", "Clear the sheet"] { tab.click(label) }
+}

@@ -1,5 +1,5 @@
 import test_tabs { BrowserTab, css, open_tab }
-import ./helpers { fill, grid }
+import ./helpers { clear_sheet, fill, grid }
 
 with test_tabs
 
@@ -130,7 +130,7 @@ fn leave(tab: BrowserTab, detour: Detour) {
     :entry => fill(tab, first, "5")
     :erasure => for label in [second, "Erase"] { tab.click(label) }
     :undo => tab.click("Undo")
-    :start_over => tab.click("Start over")
+    :start_over => clear_sheet(tab)
     :voyage => tab.click("Next voyage")
     :route => tab.click("Coast")
     :escape => tab.press("escape")

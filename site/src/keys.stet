@@ -28,7 +28,7 @@ const synonyms: List<Command<Action>> = [
 var listener = shortcuts.Listener()
 
 pub fn press(event: KeyEvent) {
-  if event.in_text_field { return }
+  if event.in_text_field or game.start_over.running { return }
   if @listener.press(event, commands + synonyms) is some(chosen) {
     // Only these two are safe to repeat while their keys are held, since each reverses the other.
     if not event.repeat or chosen is :undo | :redo { run(chosen) }

@@ -64,7 +64,10 @@ test "nothing that another tab does on another voyage changes this one" {
   fill(tab, second, "25")
   for key in ["control+z", "h", "h", "down"] { tab.press(key) }
   shown = tab.texts(css("main"))
-  for label in ["Next voyage", "Coast", "7", "Undo", "Redo", "Erase", "Notes", "4", "Start over"] {
+  writing: List<Text> = [
+    "7", "Undo", "Redo", "Erase", "Notes", "4", "Start over", "Clear the sheet",
+  ]
+  for label in ["Next voyage", "Coast"] + writing {
     other.click(label)
     expect voyage_of(tab) == "Harbor 1" and tab.texts(css("main")) == shown
     expect tab.is_focused("Redstarts in the rigging on Monday") and tab.is_visible("Enter 3")

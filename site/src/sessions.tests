@@ -1,7 +1,7 @@
 // Plays at random on three voyages, and compares the page with a plain model after every move.
 import random
 import test_tabs { BrowserTab, css, open_tab }
-import ./helpers { notes }
+import ./helpers { clear_sheet, notes }
 
 with test_tabs
 
@@ -91,7 +91,7 @@ fn make_move(tab: BrowserTab, edit model: Model, edit rng: random.Rng) {
       }
     }
     :start_over => {
-      if not tab.is_disabled("Start over") { tab.click("Start over") }
+      if not tab.is_disabled("Start over") { clear_sheet(tab) }
       model.change(blank())
     }
     :sail => {

@@ -1,6 +1,6 @@
 // A tab can write before it has heard of another's change to the same voyage.
 import test_tabs { BrowserTab, open_tab }
-import ./helpers { fill, grid }
+import ./helpers { clear_sheet, fill, grid }
 
 with test_tabs
 
@@ -76,7 +76,7 @@ test "whatever is written in a tab that's behind, it's as if that tab had been u
 test "a tab that's behind can't replace a sheet that it hasn't shown, and catches up instead" {
   set_time_limit(120s)
   (behind, ahead) = fall_behind()
-  behind.click(each("Undo", "Redo", "Start over"))
+  each(behind.click("Undo"), behind.click("Redo"), clear_sheet(behind))
   expect saved(behind) == saved(ahead) and grid(behind, 2) == grid(ahead, 2)
   expect behind.is_disabled("Undo") and behind.is_disabled("Redo")
 }
