@@ -38,6 +38,9 @@ main {
 
 main [role=tabpanel] { margin: 0; padding: 0 }
 
+/* A toast lies over the ship, since at the foot of the window it would cover the keypad. */
+.toasts { --toasts-inset: 6.75rem 0.5rem auto auto }
+
 /* The keypad stays in reach while a small screen scrolls through the grids. */
 .desk {
   position: sticky;

@@ -1,6 +1,7 @@
 // Warblers on the Cargo Deck: a puzzle of overlapping bird counts.
 import widgets/dialog
 import widgets/tabs
+import widgets/toasts
 import widgets/tooltips
 import ./game
 import ./hints
@@ -36,6 +37,7 @@ claim before game.clear(_) { dialog.confirm returned true }
 
 view Page() {
   <div class="page" on.keydown={keys.press(event)}>
+    <toasts.ToastList/>
     <Masthead/>
     <Deck/>
     <main>

@@ -2,6 +2,7 @@
 import storage
 import extra/undo
 import widgets/dialog
+import widgets/toasts
 import ./rules/logbook { Logbook }
 import ./rules/progress
 import ./rules/sheet { Change, Sheet }
@@ -34,6 +35,19 @@ task move_bookmark {
   restart on @voyage
 
   @bookmark.set(@voyage)
+}
+
+// A tab that read the logbook before it was damaged still has it, and so has lost nothing.
+task announce_damage {
+  await until @logbook.is_unreadable and @logbook.found is none
+
+  // A screen reader only announces what's added to a list that it has already seen.
+  await sleep(200ms)
+  toasts.show(
+    "Your saved voyages couldn't be read, so they have started afresh.",
+    kind: :error,
+    duration: 0s,
+  )
 }
 
 fn hear_other_tab() {
