@@ -1,6 +1,7 @@
 // Makes the puzzles. A voyage's route and number always give the same one, for everybody.
 import json { Json }
 import random
+import unicode
 import ./crew
 import ./puzzle { Puzzle }
 import ./table { Cell, Group, Shape }
@@ -21,6 +22,20 @@ pub const last_voyage = 999
 
 pub type VoyageNumber = Int where 1 <= it <= last_voyage
 pub data Voyage is Json { route: Route, number: VoyageNumber }
+
+// Reads a typed number, in the digits of whichever keyboard it came from.
+pub fn read_number(typed: Str) -> VoyageNumber? {
+  var plain = ""
+  for char in unicode.trim(typed).chars {
+    if unicode.digit_value(char) is some(digit) {
+      plain.add("{digit}")
+    } else {
+      plain.push_char(char)
+    }
+  }
+
+  VoyageNumber.of(try plain.to_int())
+}
 
 // Each count is drawn from this list, so that most are small.
 const likely_counts: List<Count> = [0, 0, 0, 1, 1, 1, 1, 2, 2, 2, 2, 3, 3, 3, 4, 4, 5, 6]

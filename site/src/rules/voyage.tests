@@ -85,3 +85,11 @@ test "a voyage's puzzle doesn't change from one release to the next" {
 
   expect fingerprints == [(51, 388), (79, 433), (111, 635), (150, 977)]
 }
+
+test "each voyage's number can be typed, and no other" {
+  for number in -5..=1005 {
+    expect (read_number("{number}") else -9) == if 1 <= number <= 999 { number } else { -9 }
+  }
+
+  expect read_number(each(" 17 ", "017", "+17", "１７", "١٧")) == 17
+}

@@ -1,8 +1,17 @@
 // The title, and the choice of route and voyage.
 import icons
+import widgets/toasts
 import ../game
-import ../rules/voyage { Route, last_voyage }
+import ../rules/voyage { Route, last_voyage, read_number }
 import ./controls { Tool }
+
+// Restarting takes away the message about the last try, which would otherwise pile up or linger.
+action sail_to_typed(typed: Text) {
+  restart if running
+
+  if read_number(typed) is some(number) { return game.sail_to(number) }
+  _ = await toasts.show_with_button("Choose a voyage from 1 to {last_voyage}.", "OK", kind: :error)
+}
 
 pub view Masthead() {
   live number = game.voyage.number
@@ -32,8 +41,8 @@ pub view Masthead() {
         <input
           inputmode="numeric"
           aria-label="Voyage"
-          value={@number}
-          on.change={game.sail_to(value)}
+          value="{@number}"
+          on.change={sail_to_typed(value)}
         />
       </label>
       <Tool

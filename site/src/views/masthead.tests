@@ -1,5 +1,5 @@
 import test_tabs { css, open_tab }
-import ../helpers { fill, grid, notes }
+import ../helpers { fill, grid, notes, voyage_of }
 
 with test_tabs
 
@@ -36,6 +36,20 @@ test "a voyage can be chosen by number, which isn't taken for a count" {
   tab.press("enter")
   tab.click(first)
   expect tab.is_disabled("Next voyage") and tab.value("Voyage") == "999"
+}
+
+test "whatever is refused as a voyage's number gets the same advice, until one is accepted" {
+  tab = open_tab("/")
+  for typed in ["1000", "0", "gull", "", "-1", "2.5", "1,000", "7 7", "99999999999999999999"] {
+    tab.type("Voyage", typed)
+    tab.press("enter")
+    expect tab.texts(css(".toast span")) == ["Choose a voyage from 1 to 999."]
+    expect voyage_of(tab) == "Harbor 1"
+  }
+
+  tab.type("Voyage", "12")
+  tab.press("enter")
+  expect tab.count(css(".toast")) == 0 and voyage_of(tab) == "Harbor 12"
 }
 
 test "a smaller table doesn't leave the cursor or a pinned remark behind" {
