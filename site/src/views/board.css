@@ -71,8 +71,12 @@ th[scope=col] div { justify-content: end; width: var(--tile); height: 2.1rem; pa
 @container (width < 58rem) { .board { --across: 3 } .square { --across: 2 } }
 @container (width < 44rem) { .board { --across: 2 } }
 
-/* A phone has room for two grids abreast only if the pictures stand in for their names. */
+.species-key { display: none; flex-wrap: wrap; justify-content: center; gap: 0.1rem 0.7rem; margin: 0 0 0.4rem; padding: 0; font-size: 0.78rem }
+.species-key li { display: flex; align-items: center; gap: 0.2rem; margin: 0 }
+
+/* A phone has room for two grids abreast only if the pictures stand in for their names, so it gets a key. */
 @container (width < 30rem) {
+  .species-key { display: flex }
   .board { --label: 1.75rem; --grid-gap: 0.25rem; --grid-padding: 0.15rem; --tile-height: 2.4rem }
   th div { font-size: 0.58rem }
   th[scope=row] :global(svg + span) { font-size: 0 }

@@ -2,6 +2,7 @@
 import ../cursor
 import ../game
 import ../rules/layout { Grouping, Position }
+import ./bird { BirdIcon }
 import ./labels { AxisLabel }
 import ./spot { Spot }
 
@@ -14,6 +15,11 @@ table sum_title(grouping: Grouping) -> Str {
 pub view Board() {
   live last = cursor.grouping.last(game.puzzle.shape)
 
+  <ul class="species-key" aria-label="Species">
+    for species in game.puzzle.shape.all_species() {
+      <li><BirdIcon species={species}/>{species.label}</li>
+    }
+  </ul>
   <div
     class="board"
     class.square={@last.grid == 3}

@@ -1,4 +1,4 @@
-import test_tabs { css, open_tab }
+import test_tabs { css, open_tab, wait }
 import ../helpers { grid }
 
 with test_tabs
@@ -42,4 +42,23 @@ test "the arrows cross from grid to grid, and the cursor keeps its birds through
   tab.press("left")
   expect tab.texts(css("caption"))[0] == "Yellow"
   expect tab.attribute(css(".spot.selected"), "aria-label") == "Redstarts in the rigging on Tuesday"
+}
+
+test "on a phone, each species has its name and its picture right above the grids" {
+  set_time_limit(120s)
+  tab = open_tab("/")
+  tab.resize(390, 800)
+  expect tab.texts(css(".species-key li")) == ["Yellow", "Redstart"]
+  tab.click("Gale")
+  for grouping in ["By species", "By perch", "By day"] {
+    tab.click(grouping)
+    wait(1s)
+    for name in ["Yellow", "Redstart", "Cerulean", "Blackpoll"] {
+      expect tab.texts(css(".species-key li:has([data-species={name.lower_ascii()}])")) == [name]
+    }
+
+    (names, grids) = (tab.bounding_box(css(".species-key")), tab.bounding_box(css(".board")))
+    expect names.height >= 12.0 and 0.0 <= grids.y - (names.y + names.height) <= 10.0
+    expect not tab.overflows_horizontally(css("html, .species-key"))
+  }
 }
