@@ -1,7 +1,7 @@
 // Plays at random on three voyages, and compares the page with a plain model after every move.
 import random
 import test_tabs { BrowserTab, css, open_tab }
-import ./helpers { clear_sheet, notes }
+import ./helpers { clear_sheet, notes, voyage_of }
 
 with test_tabs
 
@@ -139,6 +139,42 @@ test "the page keeps the same sheets as a plain model" {
   for voyage, sheet in model.sheets {
     sail(tab, voyage)
     expect_sheet(tab, sheet)
+  }
+}
+
+// Takes in another tab's work, which ends Undo only if it was on this tab's voyage.
+fn Model.hear(edit self, sheets: List<List<Written>>) {
+  if sheets[@voyage] != @sheets[@voyage] { (@earlier, @later) = ([], []) }
+  @sheets = sheets
+}
+
+// What a hint is about, which is the voyage and its two counts.
+fn Model.counts(self) -> (Int, Int?, Int?) {
+  (@voyage, @sheets[@voyage][0].figure, @sheets[@voyage][1].figure)
+}
+
+test "two tabs that take turns at random each agree with their own model" {
+  set_time_limit(120s)
+  var rng = random.new(each(1..=3)), models = [Model {}, Model {}]
+  tabs = [open_tab("/"), open_tab("/")]
+  for _ in 0..50 {
+    mover = rng.below(2)
+    watcher = 1 - mover
+    tabs[watcher].click("Hint")
+    (counts, selected) = (models[watcher].counts(), tabs[watcher].texts(css(".caption strong")))
+
+    make_move(tabs[mover], edit models[mover], edit rng)
+    sheets = copy models[mover].sheets
+    models[watcher].hear(sheets)
+    expect tabs[watcher].texts(css(".caption strong")) == selected
+    expect (tabs[watcher].count(css(".hint")) == 1) == (models[watcher].counts() == counts)
+    for i, model in models {
+      (route, number) = voyages[model.voyage]
+      expect voyage_of(tabs[i]) == "{route} {number}"
+      expect_sheet(tabs[i], model.sheets[model.voyage])
+      expect tabs[i].is_disabled("Undo") == model.earlier.is_empty()
+      expect tabs[i].is_disabled("Redo") == model.later.is_empty()
+    }
   }
 }
 

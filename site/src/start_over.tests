@@ -54,6 +54,15 @@ test "neither a double click nor a held Enter answers the question" {
   expect entries(tab) == ["3"]
 }
 
+test "nor does a double click when the question puts its Clear button under the pointer" {
+  tab = open_tab("/")
+  tab.resize(390, 394)
+  tab.press("3")
+  button = tab.bounding_box("Start over")
+  tab.double_click(role(:button, "Start over"))
+  expect tab.bounding_box("Clear the sheet").overlaps(button) and entries(tab) == ["3"]
+}
+
 test "the question closes if another tab changes that sheet" {
   (tab, other) = (open_tab("/"), open_tab("/"))
   fill(tab, first, "3")
