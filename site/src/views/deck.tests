@@ -1,5 +1,5 @@
 import json
-import test_tabs { BrowserTab, css, open_tab }
+import test_tabs { BrowserTab, css, open_blank_tab, open_tab }
 import ../helpers { fill }
 import ../rules/logbook { Logbook }
 import ../rules/table { Day }
@@ -60,9 +60,9 @@ test "the largest table has every count on deck, and in the totals at landfall" 
   var logbook = Logbook()
   logbook.open(voyage)
   for i, cell in puzzle.cells { logbook.keep(voyage, :enter(cell, puzzle.answer[i])) }
-  tab = open_tab("/")
+  tab = open_blank_tab()
   tab.store(:local, "warblers", json.encode(logbook))
-  tab.reload()
+  tab.visit("/")
 
   // The answer has twelve counts for each day, and within those, three for each species.
   var totals: List<Int> = [0, 0, 0, 0]
