@@ -1,6 +1,7 @@
 // What the player has written. It's filed under the birds that it's about, and never under a
 // position, so no regrouping can change it.
 import json { Json }
+import ./slate { Slate, SlateChange }
 import ./table { Cell, Group }
 import ./tally { Count }
 
@@ -11,6 +12,7 @@ pub type Sheet {
   pub readonly entries: Map<Cell, Count> = Map(),
   pub readonly notes: Map<Cell, List<Count>> = Map(),
   pub readonly jottings: Map<Group, Jotting> = Map(),
+  pub readonly slate: Slate = Slate {},
 }
 
 pub Sheet is Json
@@ -19,13 +21,15 @@ pub fn Sheet.new() -> Sheet { Sheet {} }
 
 pub fn Sheet.notes_on(self, cell: Cell) -> List<Count> { @notes.get(cell) else [] }
 
-// Every other spot has the entry, the notes and the jotting that it had before.
+// Every other spot has the entry, the notes and the jotting that it had before, and the slate has
+// the same sums.
 pub spec fn Sheet.differs_only_at(self, spot: Group, before: Sheet) -> Bool {
-  (every cell: Cell {
-    cell.group() == spot
-      or (@entries.get(cell) == before.entries.get(cell)
-        and @notes_on(cell) == before.notes_on(cell))
-  })
+  @slate == before.slate
+    and (every cell: Cell {
+      cell.group() == spot
+        or (@entries.get(cell) == before.entries.get(cell)
+          and @notes_on(cell) == before.notes_on(cell))
+    })
     and every group: Group {
       group == spot or @jottings.get(group) == before.jottings.get(group)
     }
@@ -105,6 +109,7 @@ pub type Change =
   | note(Cell, Count)
   | jot(Group, Count)
   | erase(Group)
+  | on_slate(SlateChange)
   | replace(seen: Sheet, next: Sheet)
 
 pub fn Sheet.after(self, change: Change) -> Sheet {
@@ -112,7 +117,14 @@ pub fn Sheet.after(self, change: Change) -> Sheet {
   claim match change {
     :enter(cell, _) | :note(cell, _) => result.differs_only_at(cell.group(), self)
     :jot(group, _) | :erase(group) => result.differs_only_at(group, self)
+    :on_slate(work) => identical(result, Sheet { ..self, slate: @slate.after(work) })
     :replace(seen, next) => identical(result, if self == seen { next } else { self })
+  }
+
+  // An entry leaves even its own box's notes alone.
+  claim if change is :enter(cell, count) {
+    result.entries.get(cell) == count
+      and identical(result, Sheet { ..self, entries: result.entries })
   }
 
   var sheet = copy self
@@ -121,6 +133,7 @@ pub fn Sheet.after(self, change: Change) -> Sheet {
     :note(cell, count) => sheet.note(cell, count)
     :jot(group, digit) => sheet.jot(group, digit)
     :erase(group) => sheet.erase(group)
+    :on_slate(work) => sheet.slate = @slate.after(work)
     :replace(seen, next) => if self == seen { sheet = next }
   }
 

@@ -1,4 +1,5 @@
 // What the crew wrote down, and what it means for a table to match it.
+import json { Json }
 import ./table { Cell, Group, Shape }
 
 // The counts are small, so that each is one key. No tally relies on that limit.
@@ -6,6 +7,8 @@ pub type Count = Int where 0 <= it <= 9
 pub type Total = Int where 0 <= it <= 999
 
 pub type Tally = total(group: Group, birds: Total) | more(larger: Group, smaller: Group)
+
+pub Tally is Json
 
 // A sailor compares like with like: two species, two perches or two days, with all else the same.
 pub fn are_comparable(a: Group, b: Group) -> Bool {

@@ -1,5 +1,6 @@
 // Adding and subtracting tallies, and what that shows about one count. The puzzle's one answer and
 // every hint both rest on the check here, so whatever proposes a sum needs no proof of its own.
+import json { Json }
 import ./table { Cell, Group }
 import ./tally { Count, Tally, completes, fits, is_true }
 
@@ -10,7 +11,9 @@ pub type Sign = Int where it == -1 or it == 1
 pub type Weight = Int where -1 <= it <= 1
 
 // A tally that's added or subtracted.
-pub data Term { sign: Sign, tally: Tally }
+pub data Term is Json { sign: Sign, tally: Tally }
+
+pub fn Term.opposite(self) -> Term { Term { ..self, sign: -@sign } }
 
 // How the term counts this cell. "A outnumbered B" is read as "A less B is at least 1".
 pub fn Term.weight(self, cell: Cell) -> Weight {
@@ -33,7 +36,7 @@ pub fn Term.amount(self) -> Int {
 // How many times a sum of terms counts this cell, once the overlaps have canceled.
 pub fn weight_in(terms: [Term], cell: Cell) -> Int { terms.sum(term => term.weight(cell)) }
 
-pub fn negated(terms: [Term]) -> List<Term> { terms.map(term => Term { ..term, sign: -term.sign }) }
+pub fn negated(terms: [Term]) -> List<Term> { terms.map(term => term.opposite()) }
 
 // A total can go either way, but only subtracting a comparison gives an upper limit.
 fn is_upper_limit(term: Term) -> Bool { term.tally is :total(..) or term.sign < 0 }
