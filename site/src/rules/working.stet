@@ -105,7 +105,7 @@ pub fn Step.settles(self, tallies: [Tally], cells: [Cell], known: [Count?]) -> I
 }
 
 // Returns the most that the target can be, or with a sign of -1, the most that its negative can be.
-fn limit(
+pub fn limit(
   terms: [Term],
   sign: Sign,
   target: Size,
@@ -135,4 +135,21 @@ fn limit(
   }
 
   most.floor_div(times)
+}
+
+// Whether every blank cancels from the sum, and the settled counts come to more than it allows.
+pub fn is_exceeded(terms: [Term], tallies: [Tally], cells: [Cell], known: [Count?]) -> Bool {
+  require known.size == cells.size
+  claim if result {
+    every counts: List<Int> { not (fits(tallies, cells, counts) and completes(known, counts)) }
+  }
+
+  if not terms.all(term => tallies.has(term.tally) and is_upper_limit(term)) { return false }
+  var settled = 0
+  for i, cell in cells {
+    weight = weight_in(terms, cell)
+    if known[i] is some(count) { settled += weight * count } else if weight != 0 { return false }
+  }
+
+  settled > terms.sum(term => term.amount())
 }
