@@ -1,6 +1,7 @@
-// Sets a step out as columns of arithmetic that a person can follow.
+// Sets a step, or the slate's sums, out as columns of arithmetic that a person can follow.
+import ./slate { Side, Slate }
 import ./table { Cell }
-import ./tally { Count }
+import ./tally { Count, Tally }
 import ./working { Sign, Step, Term, negated, weight_in }
 
 pub table Relation | words: Str {
@@ -17,7 +18,7 @@ pub data Column {
   terms: List<Term>,
   // The settled counts that don't cancel, each times its weight. Zeros are left out.
   settled: List<Int>,
-  // The target comes first.
+  // They're in the order of their letters, so a hint's target comes first.
   unknowns: List<Unknown>,
 }
 
@@ -39,6 +40,38 @@ pub fn explain(step: Step, cells: [Cell], known: [Count?]) -> Explanation {
   }
 
   Explanation { columns, letters }
+}
+
+// There's a column for each sum, even an empty one. The lines stay in the order that they were put
+// in, and any that isn't one of the tallies is left out.
+pub fn explain_slate(
+  slate: Slate,
+  tallies: [Tally],
+  cells: [Cell],
+  known: [Count?],
+) -> Explanation {
+  sums = Side.all.map(side => slate.sum(side).filter(line => tallies.has(line.tally)))
+  var letters = Map<Cell, Text>()
+  for i, cell in cells {
+    if known[i] is none and sums.any(lines => weight_in(lines, cell) != 0) {
+      letters[cell] = small_letter(letters.size)
+    }
+  }
+
+  columns = sums.map(lines => Column {
+    ..set_out(relation_of(lines), lines, cells, known, edit letters),
+    terms: lines,
+  })
+
+  Explanation { columns, letters }
+}
+
+// No table has enough cells to get past "az".
+fn small_letter(index: Int) -> Text { "{"a".repeat(index / 26)}{Char(u8(Int('a') + index % 26))}" }
+
+fn relation_of(lines: [Term]) -> Relation {
+  comparison = lines.first_where(line => line.tally is :more(..)) else return :exactly
+  if comparison.sign > 0 { :at_least } else { :at_most }
 }
 
 fn set_out(
@@ -64,7 +97,7 @@ fn set_out(
     relation,
     terms: terms.sorted_by(term => -term.sign),
     settled,
-    unknowns: unknowns.sorted_by(unknown => unknown.letter[..]),
+    unknowns: unknowns.sorted_by(unknown => (unknown.letter.size, unknown.letter[..])),
   }
 }
 
@@ -77,6 +110,8 @@ pub fn Column.expression(self) -> Text {
   for i, unknown in @unknowns {
     if i > 0 {
       text.add(if unknown.weight < 0 { " − " } else { " + " })
+    } else if unknown.weight < 0 {
+      text.add("−")
     }
 
     if unknown.weight.abs() > 1 { text.add("{unknown.weight.abs()}") }
@@ -84,6 +119,20 @@ pub fn Column.expression(self) -> Text {
   }
 
   text
+}
+
+// Gives the foot of one of the slate's sums, such as "2a − b is at least 3".
+pub fn Column.foot(self) -> Text {
+  figure = @remainder()
+  says = "{@relation.words} {if figure < 0 { "−" } else { "" }}{figure.abs()}"
+  if not @unknowns.is_empty() { return "{@expression()} {says}" }
+  is_true = match @relation {
+    :exactly => figure == 0
+    :at_most => figure >= 0
+    :at_least => figure <= 0
+  }
+
+  if is_true { "Nothing is blank in this sum." } else { "0 {says}" }
 }
 
 // The settled counts that the sum adds, or with a sign of -1, those that it subtracts.

@@ -1,5 +1,6 @@
+import random
 import ./table { Group, Shape }
-import ./tally { Tally }
+import ./voyage { Route, Voyage }
 
 // Monday's four cells come first: the yellow warblers' two, and then the redstarts'.
 const cells = Shape { species: 2, perches: 2, days: 2 }.cells()
@@ -36,4 +37,84 @@ test "a squeeze is two columns, and half a bird rounds inward" {
 test "a total that's used up leaves zero" {
   step = Step { target: 2, ceiling: [plus(rigging)], floor: [] }
   expect written(step, [2, none, none, none]) == ["[2] A is at most 0. So A is 0."]
+}
+
+fn feet(slate: Slate, monday: List<Count?>) -> List<Text> {
+  explain_slate(slate, [yellow, rigging, more_aloft], cells, monday + [1, 1, 1, 1]).columns
+    .filter(column => not column.terms.is_empty())
+    .map(column => column.foot())
+}
+
+test "the slate's sums share their letters, and a blank that cancels in both has none" {
+  blank: List<Count?> = [none, none, none, none]
+  first: List<Term> = [minus(yellow), plus(rigging)]
+  expect feet(Slate { first }, blank) == ["−a + b is −1"]
+  expect feet(Slate { first, second: [minus(more_aloft), minus(more_aloft)] }, blank)
+    == ["−b + c is −1", "−2a + 2b is at most −2"]
+  expect feet(Slate { second: [plus(more_aloft), plus(rigging)] }, [none, none, 0, none])
+    == ["2a − b is at least 3"]
+}
+
+test "a sum with no blanks says so only if it's true" {
+  slate = Slate { first: [plus(yellow)], second: [each(plus(more_aloft), minus(more_aloft))] }
+  nothing = "Nothing is blank in this sum."
+  expect feet(slate, [2, 1, none, none]) == [nothing, nothing]
+  expect feet(slate, [3, 1, none, none]) == ["0 is −1", nothing]
+  expect feet(slate, [1, 1, none, none])
+    == ["0 is 1", if slate.second[0].sign > 0 { "0 is at least 1" } else { "0 is at most −1" }]
+}
+
+test "a line that isn't one of the tallies is left out of the working" {
+  foreign = Tally.total(Group { species: :yellow, day: :monday }, 7)
+  expect feet(Slate { first: [plus(foreign), plus(rigging)] }, [none, none, none, none])
+    == ["a + b is 2"]
+}
+
+test "the letters go by day, species and perch, and on past z" {
+  all = Route.gale.shape.cells()
+  everything = Tally.total(Group {}, 80)
+  worked = explain_slate(Slate { first: [plus(everything)] }, [everything], all, all.map(_ => none))
+  expect worked.columns[0].foot()
+    .ends_with("y + z + aa + ab + ac + ad + ae + af + ag + ah + ai + aj is 80")
+  expect worked.letters.get(Cell { species: :yellow, perch: :cargo, day: :monday }) == "b"
+  expect worked.letters.get(Cell { species: :redstart, perch: :rigging, day: :monday }) == "d"
+  expect worked.letters.get(Cell { species: :yellow, perch: :crane, day: :wednesday }) == "aa"
+}
+
+// Reads a foot as a player would, with a count in the place of each letter.
+fn holds(foot: Str, counts: Map<Text, Int>) -> Bool {
+  (left, some(right)) = foot.replace("−", "-").cut_text(" is ") else panic("it's no foot")
+  var birds = 0
+  for part in left.replace("- ", "-").replace("+ ", "").words() {
+    at = part.bytes.find_where(byte => byte is 'a'..='z') else panic("it has no letter")
+    times = if part[..at] is "" | "-" { "{part[..at]}1" } else { "{part[..at]}" }
+    birds += (times.to_int() else panic("it's no number")) * counts[part[at..]]
+  }
+
+  figure = right.words().list().last()?.to_int() else panic("it's no number")
+  if right.starts_with("at least") { return birds >= figure }
+  if right.starts_with("at most") { birds <= figure } else { birds == figure }
+}
+
+test "while the entries are right, every foot is true of the answer" {
+  set_time_limit(120s)
+  route = each(Route.all)
+  puzzle = Voyage { route, number: 2 }.puzzle()
+  var rng = random.new(Int(route)), slate = Slate {}
+  for round in 0..300 {
+    if round % 20 == 0 { slate = Slate {} }
+    tally = puzzle.tallies[rng.below(puzzle.tallies.size)]
+    term = if rng.chance(0.5) { plus(tally) } else { minus(tally) }
+    slate = slate.after(:put(Side.all[rng.below(2)], term))
+    known = puzzle.answer.map(count => if rng.chance(0.4) { some(count) } else { none })
+    worked = explain_slate(slate, puzzle.tallies, puzzle.cells, known)
+    var counts = Map<Text, Int>()
+    for i, cell in puzzle.cells {
+      if worked.letters.get(cell) is some(letter) { counts[letter] = puzzle.answer[i] }
+    }
+
+    for column in worked.columns {
+      expect column.foot() == "Nothing is blank in this sum." or holds(column.foot(), counts)
+    }
+  }
 }
