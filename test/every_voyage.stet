@@ -1,15 +1,17 @@
-// Makes all 3,996 voyages, finishes each by its hints, jots its missing totals, and checks that
-// none has changed.
+// Makes all 3,996 voyages, finishes each by its hints, works each hint on the slate too, jots its
+// missing totals, and checks that none has changed.
 import codec
 import json
 import parallel
 import sha256
-import /site/src/rules/explanation { explain }
+import /site/src/rules/explanation { Column, explain }
 import /site/src/rules/hint { hint_for }
+import /site/src/rules/limits { finding_from }
 import /site/src/rules/progress { is_solved, settled_counts }
 import /site/src/rules/puzzle { Puzzle }
 import /site/src/rules/sheet { Sheet }
-import /site/src/rules/tally { subtotal }
+import /site/src/rules/slate { Side, Slate, total_at }
+import /site/src/rules/tally { Count, subtotal }
 import /site/src/rules/voyage { Route, Voyage }
 
 // How many counts a route has, the most tallies that a step may need, and its puzzles' fingerprint.
@@ -77,10 +79,31 @@ fn check_puzzle(puzzle: Puzzle, counts: Int, reach: Int) {
       fail Fault { reason: "has a hint whose working doesn't give its count" }
     }
 
+    if offer_from(columns, puzzle, known, step.target) != count {
+      fail Fault { reason: "has a hint whose tallies don't give its count on the slate" }
+    }
+
     sheet.enter(puzzle.cells[step.target], count)
   }
 
   check_jottings(puzzle)
+}
+
+// Copies each column of a hint into a sum, apart from any line that can't be picked.
+fn offer_from(columns: [Column], puzzle: Puzzle, known: [Count?], target: Size) -> Count? {
+  var slate = Slate {}
+  for i, column in columns {
+    for term in column.terms {
+      if term.tally is :total(group, _) {
+        _ = total_at(group, puzzle.tallies) catch _ { continue }
+      }
+
+      slate = slate.after(:put(Side.all[i], term))
+    }
+  }
+
+  :limits(boxes) = finding_from(slate, puzzle.tallies, puzzle.cells, known) else return none
+  (try boxes.first_where(box => box.at == target)).offer()
 }
 
 // A player who works out a missing total has to be able to type it in its place.

@@ -1,5 +1,8 @@
 import random
 import ./explanation { Explanation, explain }
+import ./limits { finding_from }
+import ./slate { Side, Slate }
+import ./tally { Tally }
 import ./voyage { Route, Voyage }
 
 // With the answer's counts in place of its letters, the foot of each column has to be true, and the
@@ -23,6 +26,29 @@ fn expect_true_working(puzzle: Puzzle, worked: Explanation, target: Size) {
   }
 }
 
+// The page refuses a photograph, but there it's always settled, as it may not be in these tests.
+fn is_settled_photograph(tally: Tally, puzzle: Puzzle, known: [Count?]) -> Bool {
+  :total(group, _) = tally else return false
+  puzzle.cells.find_where(cell => cell.group() == group) is some(at) and known[at] is not none
+}
+
+// The slate has to offer the count too, whether a column is copied as it is or turned round.
+fn expect_same_on_slate(puzzle: Puzzle, known: [Count?], worked: Explanation, target: Size) {
+  for is_turned in [false, true] {
+    var slate = Slate {}
+    for i, column in worked.columns {
+      for term in column.terms {
+        if is_settled_photograph(term.tally, puzzle, known) { continue }
+        slate = slate.after(:put(Side.all[i], if is_turned { term.opposite() } else { term }))
+      }
+    }
+
+    :limits(boxes) = finding_from(slate, puzzle.tallies, puzzle.cells, known)
+      else panic("right entries were blamed")
+    expect boxes.any(box => box.at == target and box.offer() == puzzle.answer[target])
+  }
+}
+
 // Each hint has to be for a blank, and within reach, and its arithmetic has to give its count.
 fn follow_hints(puzzle: Puzzle, start: [Count?]) {
   var known: List<Count?> = start
@@ -31,6 +57,7 @@ fn follow_hints(puzzle: Puzzle, start: [Count?]) {
     expect known[step.target] is none
     worked = explain(step, puzzle.cells, known)
     expect_true_working(puzzle, worked, step.target)
+    expect_same_on_slate(puzzle, known, worked, step.target)
     columns = worked.columns
     expect columns.sum(column => column.terms.size) <= puzzle.reach
     expect columns.all(column => column.conclusion().ends_with(" {count}."))
