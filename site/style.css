@@ -15,6 +15,7 @@
   --subtracted: light-dark(#2f7fc4, #6db4f2);
   --fewer: light-dark(#c3e0fb, #1d4468);
   --hint: light-dark(#b02a78, #ff93cf);
+  --slate: light-dark(#1c6b4a, #7fdcb0);
   --lit: light-dark(#ffeaa3, #5a4a14);
 }
 

@@ -16,13 +16,14 @@ import ./views/hint_card { HintCard }
 import ./views/landfall { Landfall }
 import ./views/masthead { Masthead }
 import ./views/remarks { Remarks }
+import ./views/slate_bar { SlateBar }
 import ./cursor
 
 // These are the only ways to regroup, and each claims that it saves nothing.
 claim never uses cursor.regroup except [GroupingTabs, keys.next_grouping]
 
 // Only these write on the sheet, so no task or tile can do so in answer to a regrouping.
-claim never uses game.save except [keys.press, Keypad, Tools, HintCard]
+claim never uses game.save except [keys.press, Keypad, Tools, HintCard, SlateBar]
 
 // Nothing goes around `save`, except to note which voyage is open.
 claim never uses Storage.set except [game.save, game.open, game.move_bookmark]
@@ -43,7 +44,7 @@ view Page() {
     <main>
       <Toolbar/>
       <tabs.Panel id="grouping"><Board/></tabs.Panel>
-      <div class="desk"><Caption/><Keypad/></div>
+      <div class="desk"><Caption/><Keypad/><SlateBar/></div>
       <div class="panels">
         if game.is_solved {
           <Landfall/>

@@ -6,6 +6,7 @@ import widgets/toasts
 import ./rules/logbook { Logbook }
 import ./rules/progress
 import ./rules/sheet { Change, Sheet }
+import ./rules/slate { SlateChange }
 import ./rules/table { Cell, Group }
 import ./rules/tally { Count }
 import ./rules/voyage { Route, Voyage, VoyageNumber }
@@ -60,11 +61,13 @@ fn take_up_sheet() {
   @history.clear()
 }
 
+// Takes in whatever another tab has saved that this one hasn't heard of yet.
+pub fn catch_up() { @logbook.read_again() }
+
 pub fn take_route(route: Route) {
   if route == @voyage.route { return }
 
-  // This tab may not have heard of the latest choice yet.
-  @logbook.read_again()
+  catch_up()
   open(@logbook.value.latest_on(route))
 }
 
@@ -94,6 +97,10 @@ pub fn erase(group: Group) {
   if can_write(group) { apply(:erase(group)) }
 }
 
+pub fn change_slate(change: SlateChange) {
+  if not @is_solved { apply(:on_slate(change)) }
+}
+
 // The question is about the sheet that's on show, so it closes if that changes.
 pub action start_over() {
   skip if running
@@ -108,7 +115,7 @@ pub action start_over() {
 fn agrees_to_clear(asked: Voyage) -> Bool {
   await dialog.confirm(
     "Start over on {asked.route.label}, voyage {asked.number}?",
-    detail: "This clears the counts, notes and jottings that you've written on its sheet.",
+    detail: "This clears the counts, notes, jottings and sums that you've written on its sheet.",
     accept: "Clear the sheet",
     decline: "Keep my work",
     is_destructive: true,

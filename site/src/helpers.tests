@@ -23,6 +23,12 @@ pub fn notes(tab: BrowserTab, name: Str) -> List<Text> {
   tab.texts(css("[aria-label='{name}'] .notes i"))
 }
 
+// Presses one key. `press` can't send a plus, which it takes for the join in a chord.
+pub fn strike(tab: BrowserTab, key: Str) {
+  tab.key_down(key)
+  tab.key_up(key)
+}
+
 // Presses a key, and lets go after five repeats.
 pub fn hold(tab: BrowserTab, key: Str) {
   tab.key_down(key)
@@ -38,3 +44,21 @@ pub fn voyage_of(tab: BrowserTab) -> Text {
 pub fn clear_sheet(tab: BrowserTab) {
   for label in ["Start over", "Clear the sheet"] { tab.click(label) }
 }
+
+// Selects a spot by its name, or presses a comparison by its sentence.
+pub fn pick(tab: BrowserTab, name: Str) {
+  tab.click(if name.starts_with("More ") { css(".remark .words", text: "{name}.") } else { name })
+}
+
+pub fn add(tab: BrowserTab, name: Str) {
+  pick(tab, name)
+  tab.click("Add")
+}
+
+pub fn subtract(tab: BrowserTab, name: Str) {
+  pick(tab, name)
+  tab.click("Subtract")
+}
+
+// The foot of each sum on the slate that has any lines.
+pub fn feet(tab: BrowserTab) -> List<Text> { tab.texts(css(".feet b")) }

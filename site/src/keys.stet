@@ -6,13 +6,16 @@ import ./game
 import ./hints
 import ./rules/layout { Grouping }
 import ./rules/tally { Count }
+import ./sums
 
-pub type Action = pencil | erase | regroup | hint | close_hint | undo | redo
+pub type Action = pencil | erase | regroup | add | subtract | hint | close_hint | undo | redo
 
 pub const commands: List<Command<Action>> = [
   Command { id: :pencil, label: "Switch between ink and pencil notes", keys: "n" },
   Command { id: :erase, label: "Erase", keys: "backspace" },
   Command { id: :regroup, label: "Regroup the grids", keys: "g" },
+  Command { id: :add, label: "Add a tally on the slate", keys: "plus" },
+  Command { id: :subtract, label: "Subtract a tally on the slate", keys: "-" },
   Command { id: :hint, label: "Get a hint, and then its working", keys: "h" },
   Command { id: :close_hint, label: "Close the hint", keys: "escape" },
   Command { id: :undo, label: "Undo", keys: "mod+z" },
@@ -23,6 +26,8 @@ pub const commands: List<Command<Action>> = [
 const synonyms: List<Command<Action>> = [
   Command { id: :erase, label: "Erase", keys: "delete" },
   Command { id: :redo, label: "Redo", keys: "mod+y" },
+  // Most keyboards need Shift to type a plus.
+  Command { id: :add, label: "Add a tally on the slate", keys: "shift+plus" },
 ]
 
 var listener = shortcuts.Listener()
@@ -52,6 +57,8 @@ fn run(chosen: Action) {
     :pencil => game.toggle_pencil()
     :erase => game.erase(cursor.group)
     :regroup => next_grouping()
+    :add => sums.put(1)
+    :subtract => sums.put(-1)
     :hint => hints.ask()
     :close_hint => hints.close()
     :undo => game.step_back()

@@ -1,5 +1,5 @@
 import test_tabs { BrowserTab, css, open_tab }
-import ./helpers { fill, grid, hold, notes }
+import ./helpers { fill, grid, hold, notes, strike }
 
 with test_tabs
 
@@ -34,7 +34,7 @@ fn begin(browser: Str) -> BrowserTab {
 
 // Comparing after every repeat keeps a toggle from coming round to the right place by luck.
 fn expect_same_as_one_press(held: BrowserTab, pressed: BrowserTab, key: Str) {
-  pressed.press(key)
+  strike(pressed, key)
   held.key_down(key)
   for _ in 0..2 {
     held.key_repeat(key)
@@ -45,10 +45,17 @@ fn expect_same_as_one_press(held: BrowserTab, pressed: BrowserTab, key: Str) {
 
 test "holding a digit, or the key of any command but Undo and Redo, is the same as one press" {
   set_time_limit(120s)
-  others = (commands + synonyms).filter(command => command.id is not :undo | :redo)
+  others = (commands + synonyms)
+    .filter(command => command.id is not :undo | :redo)
+    .map(command => command.keys.replace("plus", "+"))
   (held, pressed) = (begin("held"), begin("pressed"))
   for tab in [held, pressed] { tab.press("n") }
-  expect_same_as_one_press(held, pressed, each(others.map(it => "{it.keys}") + ["7"]))
+  keys = each(others + ["7"])
+  for tab in [held, pressed] {
+    if keys.starts_with("shift+") { tab.key_down("shift") }
+  }
+
+  expect_same_as_one_press(held, pressed, keys.strip_prefix("shift+") else keys)
 }
 
 test "holding Enter on a button that writes or hints is the same as one press" {

@@ -101,8 +101,8 @@ pub fn Slate.after(self, change: SlateChange) -> Slate {
 
 fn Slate.with_sum(self, side: Side, lines: Sum) -> Slate {
   match side {
-    :first => Slate { ..self, first: lines }
-    :second => Slate { ..self, second: lines }
+    :first => Slate { ..copy self, first: lines }
+    :second => Slate { ..copy self, second: lines }
   }
 }
 

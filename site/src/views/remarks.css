@@ -19,6 +19,7 @@ li { margin: 0 }
 .related { background: color-mix(in srgb, var(--lit) 45%, transparent) }
 .cited { box-shadow: inset 0 0 0 2px var(--hint) }
 .remark:hover, .remark[aria-pressed=true] { background: var(--desk) }
+.remark[aria-pressed=true] { outline: 2px solid var(--ring); outline-offset: -2px }
 .author { display: flex; flex: none; align-items: center; gap: 0.3rem; width: 4.6rem; color: var(--muted-foreground); font-size: 0.75rem }
 .words { flex: 1 }
 .mark { display: flex; flex: none; width: 1rem; margin-inline: -0.3rem }

@@ -1,0 +1,59 @@
+// The player's own work on the slate: which sum is being filled, and what the two come to.
+import ./cursor
+import ./game
+import ./rules/explanation { explain_slate }
+import ./rules/sheet { Sheet }
+import ./rules/slate { Refusal, Side, refusal_of, total_at }
+import ./rules/table { Group }
+import ./rules/tally { Tally }
+import ./rules/voyage { Voyage }
+import ./rules/working { Sign, Term }
+
+pub var chosen = Side.first
+
+// What the player was looking at when they pressed Add or Subtract.
+data Attempt { voyage: Voyage, sheet: Sheet, spot: Group, pinned: Tally?, side: Side }
+
+live attempt = Attempt {
+  voyage: game.voyage,
+  sheet: game.sheet,
+  spot: cursor.group,
+  pinned: cursor.pinned,
+  side: @chosen,
+}
+
+var refused: (Attempt, Refusal)? = none
+pub live refusal = @refused?.1
+
+live slate = game.sheet.slate
+pub live worked = explain_slate(@slate, game.puzzle.tallies, game.puzzle.cells, game.known)
+
+task start_with_first {
+  restart on game.voyage
+
+  @chosen = :first
+}
+
+// A refusal is about one attempt, so it goes once the player has moved on.
+task forget_refusal {
+  run while @refused is some((about, _)) and about != @attempt
+
+  @refused = none
+}
+
+pub fn choose(side: Side) { @chosen = side }
+
+// Adds the pressed comparison or the selected total to the chosen sum, or subtracts it.
+pub fn put(sign: Sign) {
+  // Otherwise a sum that another tab has just filled would refuse a line without saying why.
+  game.catch_up()
+  if game.is_solved { return }
+  tally = cursor.pinned
+    else (total_at(cursor.group, game.puzzle.tallies) catch why { return refuse(why) })
+
+  term = Term { sign, tally }
+  if refusal_of(term, @slate.sum(@chosen)) is some(why) { return refuse(why) }
+  game.change_slate(:put(@chosen, term))
+}
+
+fn refuse(why: Refusal) { @refused = (copy @attempt, why) }

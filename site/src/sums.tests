@@ -1,0 +1,144 @@
+// Filling the slate's sums.
+import test_tabs { BrowserTab, css, open_blank_tab, open_tab }
+import ./helpers { add, clear_sheet, feet, fill, hold, notes, pick, strike, subtract }
+
+with test_tabs
+
+const first = "Yellow warblers in the rigging on Monday"
+const monday = "Birds in the rigging on Monday"
+const tuesday = "Birds in the rigging on Tuesday"
+const more_yellow = "More yellow warblers than redstarts in the rigging over all days"
+
+fn reason_shown(tab: BrowserTab) -> Text { tab.texts(css(".refusal")).join("") }
+
+test "the keys and the buttons put the pressed comparison in, or else the selected total" {
+  tab = open_tab("/")
+  fill(tab, first, "3")
+  pick(tab, tuesday)
+  tab.hover(css(".remark"))
+  hold(tab, "+")
+  expect feet(tab) == ["a + b is 3"]
+  pick(tab, more_yellow)
+  tab.press("-")
+  expect feet(tab) == ["2a is at most 1"]
+  tab.click("Add")
+  expect feet(tab) == ["a + b is 3"]
+  pick(tab, more_yellow)
+  tab.click("Subtract")
+  expect feet(tab) == []
+}
+
+test "a plus may need Shift, but a browser's own zoom keys put nothing in" {
+  tab = open_tab("/")
+  pick(tab, monday)
+  modifier = each("shift", "control")
+  tab.key_down(modifier)
+  strike(tab, "+")
+  tab.key_up(modifier)
+  tab.press("control+-")
+  expect feet(tab).size == if modifier == "shift" { 1 } else { 0 }
+}
+
+test "a held key makes one line, a ninth is refused, and a hint stays open throughout" {
+  tab = open_tab("/")
+  tab.press("h")
+  pick(tab, monday)
+  hold(tab, "-")
+  expect feet(tab) == ["−a is −3"]
+  for _ in 0..7 { tab.press("-") }
+  expect feet(tab) == ["−8a is −24"] and reason_shown(tab) == ""
+  tab.press("-")
+  expect feet(tab) == ["−8a is −24"] and reason_shown(tab) == "A sum holds eight lines at most."
+  tab.click("Undo")
+  expect feet(tab) == ["−7a is −21"] and reason_shown(tab) == ""
+  expect tab.count(css(".hint .nudge")) == 1 and tab.count(css(".hint .working")) == 0
+}
+
+test "a count, a photograph and a missing total are each refused, with the reason" {
+  tab = open_tab("/")
+  fill(tab, "Birds on the crane on Monday", "4")
+  fill(tab, "Redstarts on the cargo on Monday", "2")
+  saved = tab.stored(:local, "warblers")
+  for (name, reason) in [
+    (first, "A count can't"),
+    ("Redstarts in the rigging on Monday", "A photograph can't"),
+    ("Redstarts on the cargo on Monday", "A count can't"),
+    ("Birds on the crane on Monday", "A missing total can't"),
+    ("Birds on the cargo on Monday", "A missing total can't"),
+  ] {
+    pick(tab, name)
+    expect reason_shown(tab) == ""
+    tab.click("Add")
+    expect reason_shown(tab).starts_with(reason) and tab.stored(:local, "warblers") == saved
+  }
+
+  tab.click("Undo")
+  expect tab.count(css(".entry")) == 0
+}
+
+test "a comparison that goes the other way is refused, and taken in the other sum" {
+  tab = open_tab("/")
+  tab.click("Gale")
+  add(tab, "More redstarts than blackpolls aboard over all days")
+  before = feet(tab)
+  subtract(tab, "More birds in the rigging than on the cargo on Tuesday")
+  expect reason_shown(tab) == "A sum's comparisons must be all added or all subtracted."
+  expect feet(tab) == before
+  for label in ["Second sum", "Subtract"] { tab.click(label) }
+  expect reason_shown(tab) == "" and feet(tab).size == 2 and feet(tab)[1].ends_with("is at most 1")
+}
+
+test "the sums are saved with their voyage, shared by tabs, and cleared by Start over" {
+  (tab, other) = (open_tab("/"), open_tab("/"))
+  other.click("Second sum")
+  add(tab, monday)
+  expect feet(tab) == ["a is 3"] and feet(other) == ["a is 3"]
+  expect tab.attribute("First sum", "aria-pressed") == "true"
+  for either in [tab, other] { either.reload() }
+  expect feet(tab) == ["a is 3"] and feet(other) == ["a is 3"]
+  for label in ["Second sum", "Next voyage"] { other.click(label) }
+  expect feet(other) == [] and other.attribute("First sum", "aria-pressed") == "true"
+  clear_sheet(tab)
+  expect feet(tab) == []
+  tab.click("Undo")
+  expect feet(tab) == ["a is 3"]
+}
+
+test "a tab that's behind adds to the newest sum, or says why it can't" {
+  (tab, other) = (open_tab("/"), open_tab("/", browser: "other"))
+  fill(tab, "Redstarts on the cargo on Monday", "2")
+  lines = each(7, 8)
+  pick(other, monday)
+  for _ in 0..lines { strike(other, "+") }
+  pick(tab, monday)
+  tab.store(:local, "warblers", other.stored(:local, "warblers"), is_heard: false)
+  strike(tab, "+")
+  expect feet(tab) == ["8a is 24"] and (reason_shown(tab) != "") == (lines == 8)
+
+  // Undo can't go back past the other tab's work.
+  for _ in 0..2 { tab.press("control+z") }
+  expect tab.stored(:local, "warblers") == other.stored(:local, "warblers")
+}
+
+// The page wrote this before it had a slate.
+const earlier_save = `{"route":"harbor","numbers":[],"sheets":[[{"route":"harbor","number":1},`
+  + `{"entries":[[{"species":"yellow","perch":"rigging","day":"monday"},3]],`
+  + `"notes":[[{"species":"yellow","perch":"cargo","day":"monday"},[2]]],`
+  + `"jottings":[[{"perch":"crane","day":"monday"},12]]}]]}`
+
+test "a save from before the slate opens with its work, an empty slate and no notice" {
+  tab = open_blank_tab()
+  tab.store(:local, "warblers", earlier_save)
+  tab.visit("/")
+  test_tabs.wait(1s)
+  expect tab.texts(css(".entry, .jotting")) == ["3", "12"]
+  expect notes(tab, "Yellow warblers on the cargo on Monday") == ["2"]
+  expect feet(tab) == [] and tab.count(css(".toast")) == 0
+}
+
+test "a saved line that isn't one of the voyage's tallies is ignored" {
+  tab = open_tab("/")
+  add(tab, monday)
+  tab.store(:local, "warblers", tab.stored(:local, "warblers")?.replace(",7]", ",8]"))
+  expect feet(tab) == [] and tab.is_enabled("Start over")
+}
