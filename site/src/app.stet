@@ -17,13 +17,14 @@ import ./views/landfall { Landfall }
 import ./views/masthead { Masthead }
 import ./views/remarks { Remarks }
 import ./views/slate_bar { SlateBar }
+import ./views/slate_card { SlateCard }
 import ./cursor
 
 // These are the only ways to regroup, and each claims that it saves nothing.
 claim never uses cursor.regroup except [GroupingTabs, keys.next_grouping]
 
 // Only these write on the sheet, so no task or tile can do so in answer to a regrouping.
-claim never uses game.save except [keys.press, Keypad, Tools, HintCard, SlateBar]
+claim never uses game.save except [keys.press, Keypad, Tools, HintCard, SlateBar, SlateCard]
 
 // Nothing goes around `save`, except to note which voyage is open.
 claim never uses Storage.set except [game.save, game.open, game.move_bookmark]
@@ -54,6 +55,7 @@ view Page() {
           <Guide/>
         }
         <Remarks/>
+        <SlateCard/>
       </div>
     </main>
     <dialog.ConfirmDialog/>

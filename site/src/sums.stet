@@ -3,7 +3,7 @@ import ./cursor
 import ./game
 import ./rules/explanation { explain_slate }
 import ./rules/sheet { Sheet }
-import ./rules/slate { Refusal, Side, refusal_of, total_at }
+import ./rules/slate { Refusal, Side, Slate, refusal_of, total_at }
 import ./rules/table { Group }
 import ./rules/tally { Tally }
 import ./rules/voyage { Voyage }
@@ -27,6 +27,7 @@ pub live refusal = @refused?.1
 
 live slate = game.sheet.slate
 pub live worked = explain_slate(@slate, game.puzzle.tallies, game.puzzle.cells, game.known)
+pub live is_empty = @slate == Slate {}
 
 task start_with_first {
   restart on game.voyage
@@ -40,6 +41,15 @@ task forget_refusal {
 
   @refused = none
 }
+
+// A line that goes away under the pointer never hears the pointer leave.
+task let_go {
+  restart on @slate
+
+  cursor.point_at(none)
+}
+
+pub fn letter_of(group: Group) -> Text? { @worked.letters.get(try group.cell()) }
 
 pub fn choose(side: Side) { @chosen = side }
 
@@ -57,3 +67,7 @@ pub fn put(sign: Sign) {
 }
 
 fn refuse(why: Refusal) { @refused = (copy @attempt, why) }
+
+pub fn remove(side: Side, at: Size, line: Term) { game.change_slate(:remove(side, at, line)) }
+
+pub fn wipe() { game.change_slate(:wipe(@slate)) }

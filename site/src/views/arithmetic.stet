@@ -1,21 +1,23 @@
-// One column of a hint's arithmetic. Beside each line are the cells that it adds or subtracts.
+// One column of arithmetic, in a hint or on the slate. Beside each line are the cells that it adds
+// or subtracts.
+import icons
 import ../cursor
 import ../game
 import ../rules/crew
 import ../rules/explanation { Column }
 import ../rules/progress { settled_count }
-import ../rules/table { Cell }
 import ../rules/working { Sign, Term, negated, weight_in }
+import ./controls { Tool }
 import ./footprint { Footprint }
 
-pub view Working(column: Column) {
-  live settled =
-    game.puzzle.cells.filter(cell => settled_count(game.puzzle, game.sheet, cell) is not none)
+live settled =
+  game.puzzle.cells.filter(cell => settled_count(game.puzzle, game.sheet, cell) is not none)
 
+pub view Working(column: Column) {
   <div class="working">
     for i, term in column.terms key i { <TermLine term={term}/> }
     for sign in [1, -1] {
-      <SettledLine column={column} sign={sign} settled={@settled}/>
+      <SettledLine column={column} sign={sign}/>
     }
     <div class="line foot">
       <Footprint terms={column.terms} without={@settled}/>
@@ -28,7 +30,29 @@ pub view Working(column: Column) {
   </div>
 }
 
-view TermLine(term: Term) {
+// One of the slate's sums. It sends the number of a line that's to be removed.
+pub view SlateWorking(column: Column, on.remove: Size) {
+  <div class="working removable" tabindex="-1">
+    // Every line is drawn anew when one goes, so that a double click can't take two.
+    for i, term in column.terms key (i, column.terms.size) {
+      <TermLine term={term}>
+        <Tool
+          label="Remove line {i + 1}"
+          aria-description={crew.sentence_for(term.tally)}
+          icon={icons.x}
+          on.click={on.remove(i)}
+        />
+      </TermLine>
+    }
+    for sign in [1, -1] { <SettledLine column={column} sign={sign}/> }
+    <div class="line foot">
+      <Footprint terms={column.terms} without={@settled}/>
+      <b class="words">{column.foot()}</b>
+    </div>
+  </div>
+}
+
+view TermLine(term: Term, children: view()) {
   <div
     class="line"
     on.pointerenter={cursor.point_at(term.tally)}
@@ -49,14 +73,15 @@ view TermLine(term: Term) {
         <b class="amount">{signed(term.sign, 1)}</b>
       }
     }
+    children()
   </div>
 }
 
 // Cancels the settled counts that the sum adds, or with a sign of -1, those that it subtracts.
-view SettledLine(column: Column, sign: Sign, settled: [Cell]) {
+view SettledLine(column: Column, sign: Sign) {
   live counts = column.settled_with(sign)
   live others = game.puzzle.cells.filter(
-    cell => not settled.has(cell) or sign * weight_in(column.terms, cell) < 0
+    cell => not @settled.has(cell) or sign * weight_in(column.terms, cell) < 0
   )
 
   if not @counts.is_empty() {

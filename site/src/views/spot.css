@@ -28,8 +28,13 @@
 .crowded { font-size: 0.6rem }
 .badge-icon { position: absolute; top: 2px; left: 2px; display: flex; font-size: 0.6rem; opacity: 0.75 }
 .letter { position: absolute; top: 0; left: 0; padding: 1px 4px; border-radius: 6px 0; background: var(--hint); color: var(--paper); font-size: 0.72rem; font-weight: 700; line-height: 1.2 }
+.small-letter { position: absolute; top: 0; right: 0; padding: 0 3px 1px; border-radius: 0 6px; background: var(--slate); color: var(--paper); font-size: 0.72rem; font-weight: 700; line-height: 1.1 }
 .remainder { position: absolute; right: 3px; bottom: 2px; display: flex; font-size: 0.66rem; font-weight: 600; line-height: 1 }
 .remainder :global(svg) { stroke-width: 3.5 }
+
+/* The letters have the top of a tile, and its notes have two small rows under them. */
+.lettered .notes { align-self: end; gap: 0 0.25em; font-size: 0.66rem; line-height: 1 }
+.lettered .crowded { font-size: 0.6rem }
 
 .broken { background: var(--destructive-fill); color: var(--destructive-foreground) }
 .lit { background: var(--lit) }
@@ -44,4 +49,7 @@
   .remainder { right: 2px; bottom: 1px; font-size: 0.58rem }
   .notes { font-size: 0.62rem }
   .crowded { font-size: 0.5rem }
+  .lettered .letter, .small-letter { padding: 0 2px 1px; font-size: 0.62rem; line-height: 1.1 }
+  .lettered .notes { font-size: 0.6rem }
+  .lettered .crowded { gap: 0 0.2em; font-size: 0.5rem }
 }

@@ -7,11 +7,14 @@ import ../rules/crew
 import ../rules/reading { read_spot }
 import ../rules/table { Cell, Group }
 import ../rules/tally { Standing, Subtotal }
+import ../sums
 import ./labels { SailorIcon }
 
 pub view Spot(group: Group) {
   live reading = read_spot(game.puzzle, game.known, group)
   live is_selected = cursor.group == group
+  live small_letter = sums.letter_of(group)
+  live marking = if @small_letter is some(letter) { " It's {letter} on the slate." } else { "" }
 
   <button
     id={cursor.id_of(group)}
@@ -23,14 +26,16 @@ pub view Spot(group: Group) {
     class.selected={@is_selected}
     class.lit={cursor.light_on(group) > 0}
     class.fewer={cursor.light_on(group) < 0}
+    class.lettered={@small_letter is not none}
     data-sailor={crew.counter_of(group).name}
     aria-label={crew.name_of(group)}
-    aria-description={@reading.sentence(group)}
+    aria-description={@reading.sentence(group) + @marking}
     tabindex={if @is_selected { 0 } else { -1 }}
     on.click={cursor.select(group)}
     on.focus={if not @is_selected { cursor.select(group) }}
   >
     if hints.letter_of(group) is some(letter) { <span class="letter">{letter}</span> }
+    if @small_letter is some(letter) { <span class="small-letter">{letter}</span> }
     match @reading {
       :count(some(count)) => <b class="figure entry">"{count}"</b>
       :count(none) => if group.cell() is some(cell) { <Notes cell={cell}/> }
