@@ -17,7 +17,7 @@ import ./views/landfall { Landfall }
 import ./views/masthead { Masthead }
 import ./views/remarks { Remarks }
 import ./views/slate_bar { SlateBar }
-import ./views/slate_card { SlateCard }
+import ./views/slate_card { BoxLimits, SlateCard }
 import ./cursor
 
 // These are the only ways to regroup, and each claims that it saves nothing.
@@ -25,6 +25,11 @@ claim never uses cursor.regroup except [GroupingTabs, keys.next_grouping]
 
 // Only these write on the sheet, so no task or tile can do so in answer to a regrouping.
 claim never uses game.save except [keys.press, Keypad, Tools, HintCard, SlateBar, SlateCard]
+
+// The slate never writes or erases in a box, and only enters a count by the button that offers it.
+claim never uses game.write except [keys.press, Keypad]
+claim never uses game.erase except [keys.press, Keypad, HintCard]
+claim never uses game.enter except [HintCard, BoxLimits]
 
 // Nothing goes around `save`, except to note which voyage is open.
 claim never uses Storage.set except [game.save, game.open, game.move_bookmark]

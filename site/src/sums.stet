@@ -2,6 +2,7 @@
 import ./cursor
 import ./game
 import ./rules/explanation { explain_slate }
+import ./rules/limits { finding_from }
 import ./rules/sheet { Sheet }
 import ./rules/slate { Refusal, Side, Slate, refusal_of, total_at }
 import ./rules/table { Group }
@@ -27,6 +28,7 @@ pub live refusal = @refused?.1
 
 live slate = game.sheet.slate
 pub live worked = explain_slate(@slate, game.puzzle.tallies, game.puzzle.cells, game.known)
+pub live finding = finding_from(@slate, game.puzzle.tallies, game.puzzle.cells, game.known)
 pub live is_empty = @slate == Slate {}
 
 task start_with_first {

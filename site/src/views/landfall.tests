@@ -1,5 +1,5 @@
 import test_tabs { BrowserTab, css, open_tab }
-import ../helpers { fill, grid }
+import ../helpers { add, feet, fill, grid, strike }
 
 with test_tabs
 
@@ -56,6 +56,23 @@ test "a finished table is safe from a stray key, and stays finished" {
   tab.click("Previous voyage")
   tab.click("Try a harder route")
   expect tab.count(css(".spot.count")) == 18
+}
+
+test "a finished table's slate is locked, until Undo reopens the table" {
+  tab = open_tab("/")
+  add(tab, "Birds on the crane on Tuesday")
+  fill_all_but_last(tab)
+  tab.click("Enter 1")
+  saved = tab.stored(:local, "warblers")
+  tab.click("Birds on the crane on Tuesday")
+  for key in ["+", "-", "-"] { strike(tab, key) }
+  expect feet(tab) == ["Nothing is blank in this sum."] and tab.stored(:local, "warblers") == saved
+  for label in ["Add", "Subtract", "Remove line 1", "Wipe the slate"] {
+    expect tab.is_disabled(label)
+  }
+
+  for label in ["Undo", "Add"] { tab.click(label) }
+  expect feet(tab) == ["2a is 2"]
 }
 
 // The signed figures in each column of a hint's working have to add up to the one at its foot.

@@ -1,5 +1,7 @@
-// The panel that sets out the slate's two sums.
+// The panel that sets out the slate's two sums, and what they show.
 import ../game
+import ../rules/crew
+import ../rules/limits { Limits }
 import ../rules/slate { Side }
 import ../sums
 import ./arithmetic { SlateWorking }
@@ -13,6 +15,7 @@ pub view SlateCard() {
           "Wipe the slate"
         </button>
       </header>
+      <Findings/>
       for side in Side.all {
         column = sums.worked.columns[Int(side)]
         <section class="sum" class.chosen={side == sums.chosen} data-side={side.name}>
@@ -29,4 +32,36 @@ pub view SlateCard() {
       }
     </fieldset>
   </section>
+}
+
+// These come before the working, so that a long sum doesn't push an offer out of sight.
+view Findings() {
+  <div class="findings" aria-live="polite">
+    match sums.finding {
+      :contradiction => <p class="danger">"Something you've entered can't be right."</p>
+      :limits(boxes) => if not boxes.is_empty() {
+        <ul>
+          for box in boxes.sorted_by(box => box.offer() is none) key box.at {
+            <BoxLimits box={box}/>
+          }
+        </ul>
+      }
+    }
+  </div>
+}
+
+pub view BoxLimits(box: Limits) {
+  live cell = game.puzzle.cells[box.at]
+  live name = crew.name_of(@cell.group())
+  live letter = sums.worked.letters[@cell]
+
+  <li class.offer={box.offer() is not none}>
+    <span class="limits"><b>{@letter}</b>" {box.words()}"</span>
+    if box.offer() is some(count) {
+      <small>{@name}</small>
+      <button class="small" aria-description={@name} on.click={game.enter(@cell, count)}>
+        "Enter {count}"
+      </button>
+    }
+  </li>
 }

@@ -1,5 +1,5 @@
 import test_tabs { BrowserTab, css, open_tab, wait }
-import ../helpers { add, feet, fill, pick, subtract }
+import ../helpers { add, feet, fill, grid, notes, subtract }
 
 with test_tabs
 
@@ -86,7 +86,102 @@ test "the letters stay with their birds in every grouping, and go on past z" {
   expect feet(tab)[0].ends_with("− z − aa − ab is at least 22")
   for grouping in ["By species", "By perch", "By day"] {
     tab.click(grouping)
-    expect tab.count(css(".spot .small-letter")) == 28
+    expect tab.count(css(".spot .small-letter")) == 28 and findings(tab) == []
     expect letters_on(tab, "Blackpolls on the crane on Wednesday") == ["ab"]
   }
+}
+
+const contradiction = "Something you've entered can't be right."
+
+fn findings(tab: BrowserTab) -> List<Text> {
+  tab.texts(css(".findings .limits, .findings small, .findings button, .findings p"))
+}
+
+test "three totals come down to one count, which is entered even with Notes on" {
+  tab = open_tab("/")
+  tab.click("Open sea")
+  add(tab, "Birds aboard on Monday")
+  expect feet(tab) == ["a + b + c + d + e + f is 15"] and findings(tab) == []
+  subtract(tab, monday)
+  expect feet(tab) == ["a + b + c is 6"]
+  expect findings(tab) == ["a is at most 6", "b is at most 6", "c is at most 6"]
+  subtract(tab, "Birds on the crane on Monday")
+  box = "Ceruleans on the cargo on Monday"
+  expect feet(tab) == ["a is 1"] and findings(tab) == ["a is 1", box, "Enter 1"]
+  for grouping in ["By species", "By perch", "By day"] {
+    tab.click(grouping)
+    expect letters_on(tab, box) == ["a"]
+  }
+
+  for label in ["Notes", "Enter 1"] { tab.click(label) }
+  expect tab.texts(css("[aria-label='{box}'] .entry")) == ["1"]
+    and tab.count(css(".entry, .notes")) == 1
+  expect tab.count(css(".slate [aria-label^=Remove]")) == 3 and findings(tab) == []
+  expect feet(tab) == ["Nothing is blank in this sum."]
+}
+
+test "two sums squeeze a count, and follow an entry as it changes" {
+  tab = open_tab("/")
+  tab.click("Coast")
+  entered = "Redstarts on the crane on Monday"
+  fill(tab, entered, "4")
+  add(tab, "Birds on the crane on Monday")
+  tab.click("Second sum")
+  add(tab, "More yellow warblers than redstarts on the crane on Monday")
+  expect feet(tab) == ["a + b is 5", "a is at least 5"]
+  expect findings(tab)
+    == ["a is 5", "Yellow warblers on the crane on Monday", "Enter 5", "b is at most 5"]
+  fill(tab, entered, "3")
+  expect findings(tab) == ["a is at least 4 and at most 6", "b is at most 6"]
+  tab.press("5")
+  expect feet(tab) == ["a + b is 4", "a is at least 6"] and findings(tab) == [contradiction]
+}
+
+test "half a bird rounds down to an offer of zero" {
+  tab = open_tab("/")
+  fill(tab, first, "3")
+  add(tab, tuesday)
+  subtract(tab, more_yellow)
+  expect findings(tab) == ["a is 0", "Redstarts in the rigging on Tuesday", "Enter 0"]
+  tab.click("Add")
+  expect feet(tab) == ["a + b is 3"] and tab.count(css(".slate [aria-label^=Remove]")) == 1
+}
+
+test "it works from a wrong entry without a warning, until no count is left" {
+  tab = open_tab("/")
+  wrong = "Redstarts on the crane on Monday"
+  fill(tab, wrong, "1")
+  add(tab, "Redstarts aboard on Monday")
+  expect feet(tab) == ["a is 4"]
+  expect findings(tab) == ["a is 4", "Redstarts on the cargo on Monday", "Enter 4"]
+  fill(tab, wrong, "6")
+  expect feet(tab) == ["a is −1"] and findings(tab) == [contradiction]
+}
+
+test "nothing on the grids changes until Enter is pressed, and then only that box's entry" {
+  tab = open_tab("/")
+  fill(tab, "Birds on the crane on Monday", "12")
+  tab.click("Notes")
+  fill(tab, first, "25")
+  tab.press("h")
+  for _ in 0..8 {
+    subtract(tab, monday)
+    expect findings(tab) == ["a is 3", first, "Enter 3"]
+  }
+
+  expect grid(tab, 1) == [". . 4 .", "4 . . 9", "7 . 12 ."] and notes(tab, first) == ["2", "5"]
+  expect tab.count(css(".hint .nudge")) == 1
+  tab.click("Enter 3")
+  expect grid(tab, 1) == ["3 . 4 .", "4 . . 9", "7 . 12 ."] and tab.count(css(".entry")) == 1
+  for label in [first, "Erase"] { tab.click(label) }
+  expect notes(tab, first) == ["2", "5"] and feet(tab) == ["−8a is −24"]
+}
+
+test "a voyage with fewer boxes can follow one whose slate has limits" {
+  tab = open_tab("/")
+  tab.click("Gale")
+  add(tab, "Ceruleans aboard on Wednesday")
+  expect findings(tab).size == 3
+  tab.click("Harbor")
+  expect findings(tab) == []
 }
