@@ -42,9 +42,11 @@ main [role=tabpanel] { margin: 0; padding: 0 }
 /* A toast lies over the ship, since at the foot of the window it would cover the keypad. */
 .toasts { --toasts-inset: 6.75rem 0.5rem auto auto }
 
-/* The keypad stays in reach while a small screen scrolls through the grids. */
+/* The keypad stays in reach while a small screen scrolls through the grids. Past those it slides
+   off the top, and leaves the slate's bar there for the comparisons. */
 .desk {
   position: sticky;
+  top: -3.1rem;
   bottom: 0;
   z-index: 1;
   display: flex;
@@ -59,6 +61,21 @@ main [role=tabpanel] { margin: 0; padding: 0 }
 .panels { display: grid; grid-template-columns: repeat(auto-fit, minmax(min(100%, 28rem), 1fr)); align-items: start; gap: 0.75rem }
 .panel { padding: 0.75rem 1rem; border: 1px solid var(--rule); border-radius: 12px; background: var(--paper) }
 .panel h2 { margin: 0 0 0.35rem; font: 600 1.15rem var(--font-heading) }
+
+.panels :is(.panel, button, summary) { scroll-margin-top: 8rem }
+.remarks { grid-row: span 2 }
+
+@container (width < 62rem) { .desk { top: -5.8rem } }
+@container (width < 38rem) { .desk { top: -8.2rem } }
+
+/* With the grids in one row, everything under the ship fits the window and each panel scrolls by
+   itself, so that any of them can be read with the grids in view. */
+@media screen and (width >= 73rem) and (height >= 42rem) {
+  main { grid-template-rows: auto auto auto minmax(0, 1fr); gap: 0.4rem; max-height: 100dvh; padding-block: 0.4rem }
+  .panels { grid-template: minmax(0, 1fr) / 9fr 11fr 10fr }
+  .panels .panel { grid-row: auto; max-height: 100%; overflow-y: auto }
+  .panels :is(.panel, button, summary) { scroll-margin-top: 0.5rem }
+}
 
 @media (prefers-reduced-motion: reduce) {
   *, ::before, ::after { animation: none !important; transition: none !important }

@@ -5,7 +5,8 @@ with test_tabs
 test "the guide shows until a hint takes its place, and Escape brings it back" {
   tab = open_tab("/")
   tab.click("Tips and keys")
-  expect tab.is_visible("Regroup the grids")
+  expect tab.is_visible("Regroup the grids") and tab.is_visible("Add a tally on the slate")
+  expect tab.has_text(css(".guide"), "To add up tallies yourself, use the slate.")
   tab.press("h")
   expect tab.count(css(".guide")) == 0
   tab.press("escape")

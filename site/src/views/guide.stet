@@ -22,6 +22,11 @@ pub view Guide() {
         </li>
       }
     </ul>
+    <p>
+      "To add up tallies yourself, use the slate. Select a total or press a comparison, and then "
+      "Add (+) or Subtract (−) it. Blanks that don't cancel get small letters, and the slate says "
+      "how small or large each can be. When only one count fits, it offers to enter that."
+    </p>
     <details>
       <summary>"Tips and keys"</summary>
       <ul class="tips">
@@ -35,6 +40,12 @@ pub view Guide() {
           "When no total has just one blank, subtract one from another that overlaps it, or regroup for a fresh look."
         </li>
         <li>"“More” means at least one more. It can squeeze a count against a total."</li>
+        <li>
+          "The slate holds two sums, so one can give the most that a count can be, and the other the least. It trusts your entries, right or wrong."
+        </li>
+        <li>
+          "A sum holds up to eight lines, and its comparisons must be all added or all subtracted. The opposite sign cancels a line."
+        </li>
         <li>"The faint tiles are totals that went missing. You can jot your own figures there."</li>
         <li>"The arrow keys move, and the digits write."</li>
       </ul>

@@ -2,7 +2,7 @@
   display: grid;
   flex-basis: 100%;
   grid-template-columns: minmax(0, 1fr) auto auto auto;
-  align-items: center;
+  align-items: start;
   gap: 0 0.3rem;
   padding: 0.2rem 0.3rem 0.2rem 0.7rem;
   border: 1px solid var(--rule);
@@ -12,9 +12,9 @@
   line-height: 1.3;
 }
 
-p { margin: 0 }
+p { display: flex; margin: 0 }
 b { color: var(--slate) }
-.name { display: inline-block; min-width: 6rem; color: var(--muted-foreground) }
+.name { flex: none; min-width: 6rem; color: var(--muted-foreground) }
 .chosen .name { color: var(--foreground); font-weight: 600 }
 .refusal { grid-column: 1 / -1; font-weight: 600 }
 .segmented [aria-pressed=true] { background: var(--slate); color: var(--paper) }
@@ -25,6 +25,7 @@ b { color: var(--slate) }
 @media (width < 46rem) {
   .slate-bar { grid-template-columns: auto 1fr 1fr; padding: 0.25rem; text-align: center }
   .feet { grid-column: 1 / -1; padding-bottom: 0.2rem }
+  p { justify-content: center }
   p:not(.chosen), .name { display: none }
   .slate-bar button { padding-inline: 0.45rem; font-size: 0.8rem }
 }

@@ -28,7 +28,7 @@
 .crowded { font-size: 0.6rem }
 .badge-icon { position: absolute; top: 2px; left: 2px; display: flex; font-size: 0.6rem; opacity: 0.75 }
 .letter { position: absolute; top: 0; left: 0; padding: 1px 4px; border-radius: 6px 0; background: var(--hint); color: var(--paper); font-size: 0.72rem; font-weight: 700; line-height: 1.2 }
-.small-letter { position: absolute; top: 0; right: 0; padding: 0 3px 1px; border-radius: 0 6px; background: var(--slate); color: var(--paper); font-size: 0.72rem; font-weight: 700; line-height: 1.1 }
+.small-letter { position: absolute; top: 0; right: 0; min-width: 1.15em; padding: 0 3px 1px; border-radius: 0 6px; background: var(--slate); color: var(--paper); font-size: 0.72rem; font-weight: 700; line-height: 1.1 }
 .remainder { position: absolute; right: 3px; bottom: 2px; display: flex; font-size: 0.66rem; font-weight: 600; line-height: 1 }
 .remainder :global(svg) { stroke-width: 3.5 }
 
@@ -41,6 +41,9 @@
 .fewer { border-radius: 1rem; background: var(--fewer) }
 .cited { box-shadow: 0 0 0 2.5px var(--hint) }
 .selected, .selected:focus-visible { outline: 2.5px solid var(--ring); outline-offset: 0 }
+
+/* The keypad and the slate's bar are taller here. */
+@media (width < 64rem) { .spot { scroll-margin-bottom: 15rem } }
 
 @container (width < 2.6rem) {
   .figure { font-size: 0.92rem }

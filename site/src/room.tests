@@ -1,0 +1,88 @@
+// There's room to work on the slate, on a laptop and on a phone.
+import test_tabs { BrowserTab, css, open_tab, wait }
+import ./helpers { add, feet, fill, subtract }
+
+with test_tabs
+
+// The first sum's foot has 28 letters.
+fn busy_gale(width: Int) -> BrowserTab {
+  tab = open_tab("/")
+  tab.resize(width, 800)
+  tab.click("Gale")
+  add(tab, "More redstarts than blackpolls aboard over all days")
+  add(tab, "More redstarts than ceruleans aboard over all days")
+  for day in ["Monday", "Wednesday"] { add(tab, "Yellow warblers aboard on {day}") }
+  tab
+}
+
+fn is_in_window(tab: BrowserTab, target: Str) -> Bool {
+  boxes = tab.bounding_boxes(target)
+  not boxes.is_empty() and boxes.all(box => box.y >= -0.5 and box.y + box.height <= 800.5)
+}
+
+fn is_clear_of(tab: BrowserTab, target: Str, cover: Str) -> Bool {
+  covers = tab.bounding_boxes(cover)
+  tab.bounding_boxes(target).all(box => not covers.any(it => it.overlaps(box)))
+}
+
+fn remark(number: Int) -> Text { css(".remarks li:nth-child({number}) button") }
+
+test "at 1280 by 800, each comparison and both feet can be read with all the grids in view" {
+  set_time_limit(120s)
+  tab = busy_gale(1280)
+  tab.click("Second sum")
+  subtract(tab, "More birds in the rigging than on the cargo on Tuesday")
+  for label in ["Hint", each("By day", "By species")] { tab.click(label) }
+  wait(1s)
+  expect tab.count(css(".remark")) == 13 and feet(tab).size == 2
+  for number in 1..=13 {
+    tab.click(remark(number))
+    for target in [remark(number), css(".grid"), css(".feet b")] {
+      expect is_in_window(tab, target)
+    }
+
+    expect is_clear_of(tab, remark(number), css(".desk"))
+    expect is_clear_of(tab, css(".grid"), css(".desk"))
+  }
+
+  tab.click(css("[data-side=second] .foot"))
+  expect is_in_window(tab, css(".grid")) and not tab.overflows_horizontally(css("html, .panel"))
+}
+
+test "at 390 wide, the chosen sum's foot stays in view while tallies are picked" {
+  set_time_limit(120s)
+  tab = busy_gale(390)
+  totals: List<Text> = ["Yellow warblers aboard on Monday", "Birds on the crane over all days"]
+  for target in totals + [remark(1), remark(13), remark(1)] {
+    tab.focus(target)
+    tab.press("enter")
+    for shown in [target, css(".feet .chosen b"), "Add", "Subtract"] {
+      expect is_in_window(tab, shown)
+    }
+
+    expect is_clear_of(tab, target, css(".desk")) and not tab.overflows_horizontally(css("html"))
+  }
+
+  for label in ["Second sum", "Subtract"] { tab.click(label) }
+  expect feet(tab).size == 1 and feet(tab)[0].ends_with("is at most −1")
+}
+
+test "a small letter is clear of the notes and a hint's capital, at any width and in any grouping" {
+  set_time_limit(120s)
+  tab = busy_gale(1280)
+  tab.click("Notes")
+  (hinted, last) = ("Ceruleans on the cargo on Tuesday", "Blackpolls on the crane on Wednesday")
+  digits = each("012345", "0123456789")
+  for name in [hinted, last] { fill(tab, name, digits) }
+  tab.press("h")
+  expect tab.texts(css("[aria-label='{hinted}'] :is(.letter, .small-letter)")).size == 2
+  for width in [360, 390, 768, 1280] {
+    tab.resize(width, 800)
+    for _ in 0..3 {
+      tab.press("g")
+      wait(1s)
+      expect is_clear_of(tab, css(".notes i, .spot .letter"), css(".small-letter"))
+      expect is_clear_of(tab, css(".notes i"), css(".spot .letter"))
+    }
+  }
+}
