@@ -1,7 +1,7 @@
 // Plays at random on three voyages, and compares the page with a plain model after every move.
 import random
 import test_tabs { BrowserTab, css, open_tab }
-import ./helpers { clear_sheet, notes, voyage_of }
+import ./helpers { clear_sheet, notes, strike, voyage_of }
 
 with test_tabs
 
@@ -14,24 +14,50 @@ const spots: List<Text> = [
 
 const voyages: List<(Text, Text)> = [("Harbor", "1"), ("Harbor", "2"), ("Coast", "1")]
 
-type Move = digit | erase | pencil | regroup | undo | redo | start_over | sail | reload
+// A total that each of them does give.
+const totals: List<Text> = [
+  "Birds in the rigging on Monday",
+  "Birds in the rigging on Monday",
+  "Birds on the crane on Monday",
+]
 
-// Digits come up most, so that there's something to lose.
-const moves: List<Move> = Move.all + List.filled(7, Move.digit) + [Move.undo, Move.erase]
+type Move =
+  | digit
+  | erase
+  | pencil
+  | regroup
+  | undo
+  | redo
+  | start_over
+  | sail
+  | reload
+  | put
+  | remove
+  | wipe
+
+// Digits and the slate's lines come up most, so that there's something to lose.
+const moves: List<Move> =
+  Move.all + List.filled(7, Move.digit) + List.filled(5, Move.put) + [Move.undo, Move.erase]
 
 data Written { figure: Int? = none, notes: List<Int> = [] }
 
-data Model {
-  sheets: List<List<Written>> = List.filled(voyages.size, blank()),
-  voyage: Int = 0,
-  is_pencil: Bool = false,
-  earlier: List<List<Written>> = [],
-  later: List<List<Written>> = [],
+// The voyage's first comparison, or else its total.
+data Line { is_comparison: Bool, is_added: Bool }
+
+data Paper {
+  spots: List<Written> = List.filled(spots.size, Written {}),
+  sums: List<List<Line>> = [[], []],
 }
 
-fn blank() -> List<Written> { List.filled(spots.size, Written {}) }
+data Model {
+  sheets: List<Paper> = List.filled(voyages.size, Paper {}),
+  voyage: Int = 0,
+  is_pencil: Bool = false,
+  earlier: List<Paper> = [],
+  later: List<Paper> = [],
+}
 
-fn Model.change(edit self, sheet: List<Written>) {
+fn Model.change(edit self, sheet: Paper) {
   if sheet == @sheets[@voyage] { return }
   @earlier.push(replace(edit @sheets[@voyage], sheet))
   @later.clear()
@@ -39,15 +65,19 @@ fn Model.change(edit self, sheet: List<Written>) {
 
 fn Model.write(edit self, spot: Int, digit: Int) {
   var sheet = copy @sheets[@voyage]
-  Written { figure, notes: noted } = copy sheet[spot]
+  Written { figure, notes: noted } = copy sheet.spots[spot]
   if spot == 2 {
-    sheet[spot].figure = if figure is some(tens) and tens < 10 { 10 * tens + digit } else { digit }
+    sheet.spots[spot].figure = if figure is some(tens) and tens < 10 {
+      10 * tens + digit
+    } else {
+      digit
+    }
   } else if not @is_pencil {
-    sheet[spot].figure = digit
+    sheet.spots[spot].figure = digit
   } else {
     others = noted.filter(note => note != digit)
     is_taken_away = figure is none and noted.has(digit)
-    sheet[spot] = Written {
+    sheet.spots[spot] = Written {
       notes: if is_taken_away { others } else { (others + [digit]).sorted() },
     }
   }
@@ -57,9 +87,46 @@ fn Model.write(edit self, spot: Int, digit: Int) {
 
 fn Model.erase(edit self, spot: Int) {
   var sheet = copy @sheets[@voyage]
-  if sheet[spot].figure.take() is none { sheet[spot].notes.clear() }
+  if sheet.spots[spot].figure.take() is none { sheet.spots[spot].notes.clear() }
   @change(sheet)
 }
+
+// A sum has only the one comparison, so the other way round it always cancels.
+fn Model.put(edit self, side: Int, line: Line) {
+  var sheet = copy @sheets[@voyage]
+  edit lines = sheet.sums[side]
+  if lines.find_last_where(other => other == Line { ..line, is_added: not line.is_added })
+      is some(at) {
+    _ = lines.remove(at)
+  } else if lines.size < 8 {
+    lines.push(line)
+  }
+
+  @change(sheet)
+}
+
+fn put_line(tab: BrowserTab, edit model: Model, edit rng: random.Rng) {
+  (side, line) = (rng.below(2), Line { is_comparison: rng.chance(0.4), is_added: rng.chance(0.6) })
+  tab.click(["First sum", "Second sum"][side])
+  tab.click(
+    if line.is_comparison { css(".remarks li:first-child button") } else { totals[model.voyage] }
+  )
+  (key, button) = if line.is_added { ("+", "Add") } else { ("-", "Subtract") }
+  if rng.chance(0.5) { strike(tab, key) } else { tab.click(button) }
+  model.put(side, line)
+}
+
+fn remove_line(tab: BrowserTab, edit model: Model, edit rng: random.Rng) {
+  var sheet = copy model.sheets[model.voyage]
+  side = rng.below(2)
+  if sheet.sums[side].is_empty() { return }
+  at = rng.below(sheet.sums[side].size)
+  tab.click(css("{sum_selector(side)} [aria-label='Remove line {at + 1}']"))
+  _ = sheet.sums[side].remove(at)
+  model.change(sheet)
+}
+
+fn sum_selector(side: Int) -> Text { ".sum:nth-of-type({side + 1})" }
 
 fn make_move(tab: BrowserTab, edit model: Model, edit rng: random.Rng) {
   (spot, digit) = (rng.below(spots.size), rng.below(3))
@@ -92,7 +159,7 @@ fn make_move(tab: BrowserTab, edit model: Model, edit rng: random.Rng) {
     }
     :start_over => {
       if not tab.is_disabled("Start over") { clear_sheet(tab) }
-      model.change(blank())
+      model.change(Paper {})
     }
     :sail => {
       voyage = (model.voyage + 1 + rng.below(2)) % voyages.size
@@ -102,6 +169,12 @@ fn make_move(tab: BrowserTab, edit model: Model, edit rng: random.Rng) {
     :reload => {
       tab.reload()
       model = Model { sheets: model.sheets, voyage: model.voyage }
+    }
+    :put => put_line(tab, edit model, edit rng)
+    :remove => remove_line(tab, edit model, edit rng)
+    :wipe => {
+      if not tab.is_disabled("Wipe the slate") { tab.click("Wipe the slate") }
+      model.change(Paper { spots: model.sheets[model.voyage].spots })
     }
   }
 }
@@ -114,21 +187,29 @@ fn sail(tab: BrowserTab, voyage: Int) {
 }
 
 // An entry hides the notes under it.
-fn expect_sheet(tab: BrowserTab, sheet: [Written]) {
-  for i, written in sheet {
+fn expect_sheet(tab: BrowserTab, sheet: Paper) {
+  for i, written in sheet.spots {
     figures = tab.texts(css("[aria-label='{spots[i]}'] .figure"))
     expect figures == if written.figure is some(figure) { ["{figure}"] } else { [] }
     expect notes(tab, spots[i]) == written.notes.filter(_ => figures.is_empty()).map(it => "{it}")
   }
 
-  expect tab.count(css(".entry, .jotting, .notes")) == sheet.count(written => written != Written {})
+  expect tab.count(css(".entry, .jotting, .notes"))
+    == sheet.spots.count(written => written != Written {})
+  for side, lines in sheet.sums {
+    shown = "{sum_selector(side)} .line:has(button)"
+    expect tab.texts(css("{shown} .words")).map(words => words.starts_with("More "))
+      == lines.map(line => line.is_comparison)
+    expect tab.texts(css("{shown} .amount")).map(amount => amount.starts_with("+"))
+      == lines.map(line => line.is_added)
+  }
 }
 
 test "the page keeps the same sheets as a plain model" {
   set_time_limit(120s)
   var rng = random.new(each(1..=4)), model = Model {}
   tab = open_tab("/")
-  for _ in 0..80 {
+  for _ in 0..110 {
     make_move(tab, edit model, edit rng)
     expect_sheet(tab, model.sheets[model.voyage])
     expect tab.is_disabled("Undo") == model.earlier.is_empty()
@@ -143,21 +224,21 @@ test "the page keeps the same sheets as a plain model" {
 }
 
 // Takes in another tab's work, which ends Undo only if it was on this tab's voyage.
-fn Model.hear(edit self, sheets: List<List<Written>>) {
+fn Model.hear(edit self, sheets: List<Paper>) {
   if sheets[@voyage] != @sheets[@voyage] { (@earlier, @later) = ([], []) }
   @sheets = sheets
 }
 
 // What a hint is about, which is the voyage and its two counts.
 fn Model.counts(self) -> (Int, Int?, Int?) {
-  (@voyage, @sheets[@voyage][0].figure, @sheets[@voyage][1].figure)
+  (@voyage, @sheets[@voyage].spots[0].figure, @sheets[@voyage].spots[1].figure)
 }
 
 test "two tabs that take turns at random each agree with their own model" {
   set_time_limit(120s)
   var rng = random.new(each(1..=3)), models = [Model {}, Model {}]
   tabs = [open_tab("/"), open_tab("/")]
-  for _ in 0..50 {
+  for _ in 0..70 {
     mover = rng.below(2)
     watcher = 1 - mover
     tabs[watcher].click("Hint")
@@ -191,7 +272,7 @@ test "a tab that hasn't yet heard of another's work on a different voyage doesn'
 
   tab.reload()
   sail(tab, 0)
-  expect_sheet(tab, [Written {}, Written { figure: 2 }, Written {}])
+  expect_sheet(tab, Paper { spots: [Written {}, Written { figure: 2 }, Written {}] })
   sail(tab, 1)
-  expect_sheet(tab, [Written { figure: 7 }, Written {}, Written {}])
+  expect_sheet(tab, Paper { spots: [Written { figure: 7 }, Written {}, Written {}] })
 }
