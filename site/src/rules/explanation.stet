@@ -42,15 +42,14 @@ pub fn explain(step: Step, cells: [Cell], known: [Count?]) -> Explanation {
   Explanation { columns, letters }
 }
 
-// There's a column for each sum, even an empty one. The lines stay in the order that they were put
-// in, and any that isn't one of the tallies is left out.
+// There's a column for each sum, even an empty one. Lines stay in the order that they went in.
 pub fn explain_slate(
   slate: Slate,
   tallies: [Tally],
   cells: [Cell],
   known: [Count?],
 ) -> Explanation {
-  sums = Side.all.map(side => slate.sum(side).filter(line => tallies.has(line.tally)))
+  sums = Side.all.map(side => slate.lines(side, tallies))
   var letters = Map<Cell, Text>()
   for i, cell in cells {
     if known[i] is none and sums.any(lines => weight_in(lines, cell) != 0) {

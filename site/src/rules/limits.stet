@@ -56,7 +56,8 @@ pub fn finding_from(slate: Slate, tallies: [Tally], cells: [Cell], known: [Count
   }
 
   // A sum is only read as an upper limit, so turning it round gives its lower one.
-  sums: [List<Term>] = [slate.first, negated(slate.first), slate.second, negated(slate.second)]
+  (first, second) = (slate.lines(:first, tallies), slate.lines(:second, tallies))
+  sums: [List<Term>] = [first, negated(first), second, negated(second)]
   if sums.any(terms => is_exceeded(terms, tallies, cells, known)) { return :contradiction }
 
   var boxes = List<Limits>()

@@ -61,9 +61,11 @@ test "it's a contradiction if a box has no count from 0 to 9, or a sum with no b
   }
 }
 
-test "a line that isn't one of the tallies limits nothing" {
+test "a line that isn't one of the tallies is ignored" {
   known: List<Count?> = [none, 2, none, none, 1, 1, 1, 1]
-  expect finding_from(Slate { first: [plus(yellow(5))] }, [yellow(4)], cells, known) == :limits([])
+  slate = Slate { first: [plus(yellow(5)), plus(yellow(4))] }
+  expect finding_from(slate, [yellow(4)], cells, known)
+    == :limits([Limits { at: 0, least: 2, most: 2 }])
 }
 
 // Whether one sum rules a count out for a box, or with no box, is false. It tries the other blanks

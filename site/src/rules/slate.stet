@@ -28,6 +28,11 @@ pub fn Slate.sum(self, side: Side) -> Sum {
   }
 }
 
+// A save may have been written by hand, so a line only counts if it's one of the voyage's tallies.
+pub fn Slate.lines(self, side: Side, tallies: [Tally]) -> List<Term> {
+  @sum(side).filter(line => tallies.has(line.tally))
+}
+
 pub table Refusal | reason: Str {
   count           | "A count can't go in a sum. Pick a total or a comparison."
   photograph      | "A photograph can't go in a sum. It already counts as settled."
