@@ -1,6 +1,8 @@
 // Chooses the next thing to tell a player who's stuck.
+import ./limits { finding_from, is_on }
 import ./puzzle { Puzzle, as_ints }
-import ./tally { Count, completes }
+import ./slate { Slate }
+import ./tally { Count, completes, fits }
 import ./working { Step }
 
 pub type Hint = mistake(target: Size) | deduction(step: Step, count: Int)
@@ -16,6 +18,11 @@ pub fn hint_for(puzzle: Puzzle, known: [Count?]) -> Hint? {
 
   claim if result is some(:deduction(step, count)) {
     step.target < known.size and count == puzzle.answer[step.target]
+  }
+
+  // Its step is enough to settle that count.
+  claim if result is some(:deduction(step, _)) {
+    step.is_enough(puzzle.tallies, puzzle.cells, known)
   }
 
   // It never passes over a wrong entry.
@@ -37,5 +44,24 @@ pub fn Hint.target(self) -> Size {
   match self {
     :mistake(target) => target
     :deduction(step, _) => step.target
+  }
+}
+
+// The count that a hint works out is offered by a slate that has the hint's sums.
+pub proof fn the_slate_can_work_a_hint(puzzle: Puzzle, known: [Count?], slate: Slate) {
+  require known.size == puzzle.cells.size
+  claim if hint_for(puzzle, known) is some(:deduction(step, count))
+      and is_on(slate, step, puzzle.tallies) {
+    finding_from(slate, puzzle.tallies, puzzle.cells, known) is :limits(boxes)
+      and any box in boxes { box.at == step.target and box.offer() == count }
+  }
+
+  spec answer = as_ints(puzzle.answer)
+  prove every count in answer { count <= 9 }
+  prove fits(puzzle.tallies, puzzle.cells, answer)
+  if hint_for(puzzle, known) is some(:deduction(step, _)) {
+    prove completes(known, answer)
+    prove finding_from(slate, puzzle.tallies, puzzle.cells, known) is :limits(_)
+    prove step.is_enough(puzzle.tallies, puzzle.cells, known)
   }
 }

@@ -1,9 +1,9 @@
 // What the slate's sums show about the blank boxes. It's given the tallies and the settled counts,
 // and not the puzzle, so it has no answer to peek at.
-import ./slate { Slate }
+import ./slate { Side, Slate }
 import ./table { Cell }
 import ./tally { Count, Tally, completes, fits }
-import ./working { Sign, Term, is_exceeded, limit, negated }
+import ./working { Sign, Step, Term, is_exceeded, limit, negated }
 
 // The least and the most that one blank box can be. No sum may give it a most.
 pub data Limits { at: Size, least: Int, most: Int? }
@@ -39,6 +39,18 @@ pub fn Limits.words(self) -> Text {
 
 pub type Finding = contradiction | limits(List<Limits>)
 
+// The step's ceiling, and its floor if it has one, are each one of the sums, either way round.
+pub spec fn is_on(slate: Slate, step: Step, tallies: [Tally]) -> Bool {
+  is_a_sum(step.ceiling, slate, tallies)
+    and (step.floor.is_empty() or is_a_sum(step.floor, slate, tallies))
+}
+
+spec fn is_a_sum(terms: [Term], slate: Slate, tallies: [Tally]) -> Bool {
+  any side: Side {
+    terms == slate.lines(side, tallies) or terms == negated(slate.lines(side, tallies))
+  }
+}
+
 pub fn finding_from(slate: Slate, tallies: [Tally], cells: [Cell], known: [Count?]) -> Finding {
   require known.size == cells.size
 
@@ -55,6 +67,16 @@ pub fn finding_from(slate: Slate, tallies: [Tally], cells: [Cell], known: [Count
     }
   }
 
+  // Short of a contradiction, a count is offered whenever the sums are a step that settles it.
+  claim every step: Step {
+    if is_on(slate, step, tallies)
+        and step.is_enough(tallies, cells, known)
+        and known[step.target] is none
+        and result is :limits(boxes) {
+      any box in boxes { box.at == step.target and box.offer() is not none }
+    }
+  }
+
   // A sum is only read as an upper limit, so turning it round gives its lower one.
   (first, second) = (slate.lines(:first, tallies), slate.lines(:second, tallies))
   sums: [List<Term>] = [first, negated(first), second, negated(second)]
@@ -62,6 +84,15 @@ pub fn finding_from(slate: Slate, tallies: [Tally], cells: [Cell], known: [Count
 
   var boxes = List<Limits>()
   for at, count in known {
+    invariant every step: Step {
+      if is_on(slate, step, tallies)
+          and step.is_enough(tallies, cells, known)
+          and known[step.target] is none
+          and step.target < at {
+        any box in boxes { box.at == step.target and box.offer() is not none }
+      }
+    }
+
     if count is not none { continue }
     box = Limits {
       at,

@@ -1,4 +1,5 @@
 // How far a sheet has got with its puzzle.
+import ./limits { finding_from }
 import ./puzzle { Puzzle, as_ints }
 import ./sheet { Sheet }
 import ./table { Cell }
@@ -75,4 +76,18 @@ pub proof fn right_entries_end_the_voyage(puzzle: Puzzle, sheet: Sheet) {
     is_photographed(puzzle, puzzle.cells[i])
       or sheet.entries.get(puzzle.cells[i]) == puzzle.answer[i]
   }
+}
+
+// A player who has made no mistake is never told otherwise by the slate, or led into one.
+pub proof fn the_slate_is_right_while_the_entries_are(puzzle: Puzzle, sheet: Sheet) {
+  require every i in 0..puzzle.cells.size {
+    sheet.entries.get(puzzle.cells[i]) is not some(entry) or entry == puzzle.answer[i]
+  }
+
+  spec known = settled_counts(puzzle, sheet)
+  claim finding_from(sheet.slate, puzzle.tallies, puzzle.cells, known) is :limits(boxes)
+    and every box in boxes {
+      box.allow(puzzle.answer[box.at])
+        and (box.offer() is not some(count) or count == puzzle.answer[box.at])
+    }
 }

@@ -93,6 +93,18 @@ pub fn Slate.after(self, change: SlateChange) -> Slate {
     }
   }
 
+  // Removing takes away one line like the one that was seen, if there still is one.
+  claim if change is :remove(side, _, seen) {
+    spec (before, now) = (@sum(side), result.sum(side))
+    if before.has(seen) {
+      any at in 0..before.size {
+        before[at] == seen and now == before[..at] + before[at + 1..]
+      }
+    } else {
+      now == before
+    }
+  }
+
   match change {
     :put(side, term) => @with_sum(side, with_term(@sum(side), term))
     :remove(side, at, seen) => {

@@ -141,14 +141,28 @@ pub fn limit(
 pub fn is_exceeded(terms: [Term], tallies: [Tally], cells: [Cell], known: [Count?]) -> Bool {
   require known.size == cells.size
   claim if result {
-    every counts: List<Int> { not (fits(tallies, cells, counts) and completes(known, counts)) }
+    every counts: List<Int> {
+      not (fits(tallies, cells, counts) and completes(known, counts))
+    }
   }
 
   if not terms.all(term => tallies.has(term.tally) and is_upper_limit(term)) { return false }
   var settled = 0
   for i, cell in cells {
+    invariant every counts: List<Int> {
+      if completes(known, counts) { weighed(terms, cells, counts, i) == settled }
+    }
+
     weight = weight_in(terms, cell)
     if known[i] is some(count) { settled += weight * count } else if weight != 0 { return false }
+  }
+
+  prove every counts: List<Int> {
+    if fits(tallies, cells, counts) {
+      weighed(terms, cells, counts, cells.size) <= terms.sum(term => term.amount())
+    }
+  } by {
+    sum_is_limited(terms, cells, counts)
   }
 
   settled > terms.sum(term => term.amount())

@@ -21,7 +21,9 @@ pub view SlateBar() {
     </div>
     <div class="segmented" role="group" aria-label="Sum to fill">
       for side in Side.all {
-        <button aria-pressed={side == sums.chosen} on.click={sums.choose(side)}>{side.label}</button>
+        <button aria-pressed={side == sums.chosen} on.click={sums.choose(side)}>
+          {side.label}
+        </button>
       }
     </div>
     <button class="sign" disabled={game.is_solved} on.click={sums.put(1)}>
