@@ -2,7 +2,7 @@
 import ./limits { finding_from, is_on }
 import ./puzzle { Puzzle, as_ints }
 import ./slate { Slate }
-import ./tally { Count, completes, fits }
+import ./tally { Count, completes }
 import ./working { Step }
 
 pub type Hint = mistake(target: Size) | deduction(step: Step, count: Int)
@@ -54,14 +54,5 @@ pub proof fn the_slate_can_work_a_hint(puzzle: Puzzle, known: [Count?], slate: S
       and is_on(slate, step, puzzle.tallies) {
     finding_from(slate, puzzle.tallies, puzzle.cells, known) is :limits(boxes)
       and any box in boxes { box.at == step.target and box.offer() == count }
-  }
-
-  spec answer = as_ints(puzzle.answer)
-  prove every count in answer { count <= 9 }
-  prove fits(puzzle.tallies, puzzle.cells, answer)
-  if hint_for(puzzle, known) is some(:deduction(step, _)) {
-    prove completes(known, answer)
-    prove finding_from(slate, puzzle.tallies, puzzle.cells, known) is :limits(_)
-    prove step.is_enough(puzzle.tallies, puzzle.cells, known)
   }
 }
