@@ -98,6 +98,8 @@ pub fn erase(group: Group) {
 }
 
 pub fn change_slate(change: SlateChange) {
+  // Another tab may just have finished the table.
+  catch_up()
   if not @is_solved { apply(:on_slate(change)) }
 }
 

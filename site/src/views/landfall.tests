@@ -75,6 +75,17 @@ test "a finished table's slate is locked, until Undo reopens the table" {
   expect feet(tab) == ["2a is 2"]
 }
 
+test "it's locked in a tab that hasn't yet heard that the table is finished" {
+  (tab, other) = (open_tab("/"), open_tab("/", browser: "other"))
+  for either in [tab, other] { add(either, "Birds on the crane on Tuesday") }
+  fill_all_but_last(other)
+  other.click("Enter 1")
+  tab.store(:local, "warblers", other.stored(:local, "warblers"), is_heard: false)
+  tab.click(each("Subtract", "Remove line 1", "Wipe the slate"))
+  expect tab.stored(:local, "warblers") == other.stored(:local, "warblers")
+  expect tab.count(css(".landfall")) == 1
+}
+
 // The signed figures in each column of a hint's working have to add up to the one at its foot.
 fn expect_working_adds_up(tab: BrowserTab) {
   columns = tab.count(css(".working"))
