@@ -1,0 +1,85 @@
+import random
+import ./table { Group, Shape }
+import ./voyage { Route, Voyage }
+
+// Monday's four cells come first, and are called a to d here. Tuesday's are settled.
+const cells = Shape { species: 2, perches: 2, days: 2 }.cells()
+
+fn a_and_b(birds: Int) -> Tally { :total(Group { species: :yellow, day: :monday }, birds) }
+fn a_and_c(birds: Int) -> Tally { :total(Group { perch: :rigging, day: :monday }, birds) }
+
+fn count_for_a(tallies: [Tally], b: Count? = none, c: Count? = none) -> Count? {
+  count_for(0, tallies, cells, [none, b, c, none, 1, 1, 1, 1])
+}
+
+test "a total's one blank gets what's left, from 0 to 9" {
+  expect count_for_a([a_and_b(5)], b: 2) == 3
+  expect count_for_a([a_and_b(5)], b: 5) == 0 and count_for_a([a_and_b(14)], b: 5) == 9
+  expect count_for_a([a_and_b(5)], b: 6) is none and count_for_a([a_and_b(14)], b: 4) is none
+}
+
+test "two blanks or a comparison fill nothing, even where only one count fits" {
+  expect count_for_a([a_and_b(0)]) is none and count_for_a([]) is none
+  expect count_for_a([:more(cells[1].group(), cells[0].group())], b: 1) is none
+  expect count_for_a([a_and_b(5), :more(cells[1].group(), cells[0].group())], b: 2) == 3
+}
+
+test "a box that's the last blank of two totals is filled only if they agree" {
+  tallies = each([a_and_b(5), a_and_c(4)], [a_and_c(4), a_and_b(5)])
+  expect count_for_a(tallies, b: 2, c: 1) == 3 and count_for_a(tallies, b: 2) == 3
+  for c in [0, 2, 5] { expect count_for_a(tallies, b: 2, c: c) is none }
+}
+
+// Goes total by total, as the player would.
+fn plain_fill(puzzle: Puzzle, sheet: Sheet) -> Sheet {
+  var wanted = Map<Cell, Set<Int>>()
+  for group in puzzle.shape.groups() {
+    var left = Int(puzzle.total_of(group) else continue), blanks = List<Cell>()
+    for cell in puzzle.cells.filter(cell => group.has(cell)) {
+      if puzzle.total_of(cell.group()) is some(birds) {
+        left -= birds
+      } else if sheet.entries.get(cell) is some(entry) {
+        left -= entry
+      } else {
+        blanks.push(cell)
+      }
+    }
+
+    if blanks is [only] { _ = wanted.get_or_insert(only, Set()).add(left) }
+  }
+
+  var filled = copy sheet
+  for cell, figures in wanted {
+    for figure in figures {
+      if figures.size == 1 and 0 <= figure <= 9 { filled.enter(cell, figure) }
+    }
+  }
+
+  filled
+}
+
+test "random sheets, with wrong entries, notes and jottings, are filled as a plain model does" {
+  set_time_limit(120s)
+  puzzle = Voyage { route: each(Route.all), number: 1 }.puzzle()
+  var rng = random.new(1), boxes = 0
+  for _ in 0..100 {
+    var sheet = Sheet()
+    share = rng.float()
+    for i, cell in puzzle.cells {
+      if rng.chance(0.2) { sheet.note(cell, rng.below(10)) }
+      if rng.chance(0.2) {
+        sheet.jot(Group { ..cell.group(), day: none }, rng.below(10))
+      }
+
+      if rng.chance(share) {
+        sheet.enter(cell, if rng.chance(0.8) { puzzle.answer[i] } else { rng.below(10) })
+      }
+    }
+
+    filled = with_last_blanks(puzzle, sheet)
+    expect filled == plain_fill(puzzle, sheet)
+    boxes += filled.entries.size - sheet.entries.size
+  }
+
+  expect boxes > 100
+}
