@@ -31,6 +31,9 @@ claim never uses game.write except [keys.press, Keypad]
 claim never uses game.erase except [keys.press, Keypad, HintCard]
 claim never uses game.enter except [HintCard, BoxLimits]
 
+// Last blanks are only filled when the player asks.
+claim never uses game.fill_last_blanks except [keys.press, Keypad]
+
 // Nothing goes around `save`, except to note which voyage is open.
 claim never uses Storage.set except [game.save, game.open, game.move_bookmark]
 claim never uses Logbook.keep except [game.save]

@@ -7,6 +7,7 @@ test "the guide shows until a hint takes its place, and Escape brings it back" {
   tab.click("Tips and keys")
   expect tab.is_visible("Regroup the grids") and tab.is_visible("Add a tally on the slate")
   expect tab.has_text(css(".guide"), "To add up tallies yourself, use the slate.")
+  expect tab.is_visible("Fill in the last blanks") and tab.has_text(css(".guide"), "Fill (F)")
   tab.press("h")
   expect tab.count(css(".guide")) == 0
   tab.press("escape")

@@ -3,8 +3,10 @@
 import extra/data_table/cells
 import ./game
 import ./rules/layout { Grouping, Position }
+import ./rules/sheet { Sheet }
 import ./rules/table { Group }
 import ./rules/tally { Tally }
+import ./rules/voyage { Voyage }
 import ./rules/working { Term }
 
 pub var grouping = Grouping.day
@@ -23,6 +25,11 @@ pub live group = if @selected is some(selected) and game.puzzle.shape.has(select
 } else {
   first_blank()
 }
+
+// What the player is looking at. A message about it goes once it changes.
+pub data Scene { voyage: Voyage, sheet: Sheet, spot: Group, pinned: Tally? }
+
+pub live scene = Scene { voyage: game.voyage, sheet: game.sheet, spot: @group, pinned: @pinned }
 
 fn first_blank() -> Group {
   groups = game.puzzle.cells.map(cell => cell.group())

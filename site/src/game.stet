@@ -3,6 +3,7 @@ import storage
 import extra/undo
 import widgets/dialog
 import widgets/toasts
+import ./rules/last_blanks { with_last_blanks }
 import ./rules/logbook { Logbook }
 import ./rules/progress
 import ./rules/sheet { Change, Sheet }
@@ -95,6 +96,13 @@ pub fn enter(cell: Cell, count: Count) { apply(:enter(cell, count)) }
 
 pub fn erase(group: Group) {
   if can_write(group) { apply(:erase(group)) }
+}
+
+// It's one change, and so one step of Undo. Returns how many boxes were filled.
+pub fn fill_last_blanks() -> Int {
+  (seen, filled) = (copy @sheet, with_last_blanks(@puzzle, @sheet))
+  apply(:replace(seen, filled))
+  filled.entries.size - seen.entries.size
 }
 
 pub fn change_slate(change: SlateChange) {

@@ -2,17 +2,19 @@
 import extra/data_table/cells
 import widgets/shortcuts { Command }
 import ./cursor
+import ./filling
 import ./game
 import ./hints
 import ./rules/layout { Grouping }
 import ./rules/tally { Count }
 import ./sums
 
-pub type Action = pencil | erase | regroup | add | subtract | hint | close_hint | undo | redo
+pub type Action = pencil | erase | fill | regroup | add | subtract | hint | close_hint | undo | redo
 
 pub const commands: List<Command<Action>> = [
   Command { id: :pencil, label: "Switch between ink and pencil notes", keys: "n" },
   Command { id: :erase, label: "Erase", keys: "backspace" },
+  Command { id: :fill, label: "Fill in the last blanks", keys: "f" },
   Command { id: :regroup, label: "Regroup the grids", keys: "g" },
   Command { id: :add, label: "Add a tally on the slate", keys: "plus" },
   Command { id: :subtract, label: "Subtract a tally on the slate", keys: "-" },
@@ -56,6 +58,7 @@ fn run(chosen: Action) {
   match chosen {
     :pencil => game.toggle_pencil()
     :erase => game.erase(cursor.group)
+    :fill => filling.press()
     :regroup => next_grouping()
     :add => sums.put(1)
     :subtract => sums.put(-1)

@@ -60,7 +60,7 @@ test "holding a digit, or the key of any command but Undo and Redo, is the same 
 
 test "holding Enter on a button that writes or hints is the same as one press" {
   set_time_limit(120s)
-  button = each("Hint", "Show the working", "Erase", "Notes", "7")
+  button = each("Hint", "Show the working", "Erase", "Notes", "Fill", "7")
   (held, pressed) = (begin("held"), begin("pressed"))
   for tab in [held, pressed] {
     tab.press(if button == "Show the working" { "h" } else { "n" })

@@ -1,4 +1,4 @@
-// There's room to work on the slate, on a laptop and on a phone.
+// There's room to work on the slate and to use Fill, on a laptop and on a phone.
 import test_tabs { BrowserTab, css, open_tab, wait }
 import ./helpers { add, feet, fill, subtract }
 
@@ -84,5 +84,20 @@ test "a small letter is clear of the notes and a hint's capital, at any width an
       expect is_clear_of(tab, css(".notes i, .spot .letter"), css(".small-letter"))
       expect is_clear_of(tab, css(".notes i"), css(".spot .letter"))
     }
+  }
+}
+
+test "Fill and its message are in view at any width, and take no room from the grids" {
+  set_time_limit(120s)
+  tab = open_tab("/")
+  tab.resize(each(360, 390, 640, 1024, 1280), 800)
+  tab.click("Gale")
+  wait(1s)
+  desk = tab.bounding_box(css(".desk"))
+  for message in ["Filled 1 box.", "Nothing to fill."] {
+    tab.click("Fill")
+    expect is_in_window(tab, "Fill") and is_in_window(tab, css(".filled", text: message))
+    expect tab.bounding_box(css(".desk")) == desk
+    expect not tab.overflows_horizontally(css("html, .keypad, .filled"))
   }
 }

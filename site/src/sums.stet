@@ -1,27 +1,18 @@
 // The player's own work on the slate: which sum is being filled, and what the two come to.
-import ./cursor
+import ./cursor { Scene }
 import ./game
 import ./rules/explanation { explain_slate }
 import ./rules/limits { finding_from }
-import ./rules/sheet { Sheet }
 import ./rules/slate { Refusal, Side, Slate, refusal_of, total_at }
 import ./rules/table { Group }
-import ./rules/tally { Tally }
-import ./rules/voyage { Voyage }
 import ./rules/working { Sign, Term }
 
 pub var chosen = Side.first
 
 // What the player was looking at when they pressed Add or Subtract.
-data Attempt { voyage: Voyage, sheet: Sheet, spot: Group, pinned: Tally?, side: Side }
+data Attempt { scene: Scene, side: Side }
 
-live attempt = Attempt {
-  voyage: game.voyage,
-  sheet: game.sheet,
-  spot: cursor.group,
-  pinned: cursor.pinned,
-  side: @chosen,
-}
+live attempt = Attempt { scene: cursor.scene, side: @chosen }
 
 var refused: (Attempt, Refusal)? = none
 pub live refusal = @refused?.1

@@ -103,7 +103,7 @@ pub fn Sheet.erase(edit self, group: Group) {
   }
 }
 
-// Undo, Redo and Start over replace the whole sheet, so they say which one the player had seen.
+// Undo, Redo, Start over and Fill replace the whole sheet, so they say which one they had seen.
 pub type Change =
   | enter(Cell, Count)
   | note(Cell, Count)

@@ -3,12 +3,16 @@
 .progress:not(.danger, .success) { color: var(--muted-foreground); font-weight: 400 }
 .tools { display: flex; align-items: center; gap: 0.15rem }
 
-.keypad { display: flex; gap: 0.25rem }
-.keypad button { min-width: 2.5rem; height: 2.5rem; padding: 0 0.6rem; border: 1px solid var(--edge); background: var(--tile-color); touch-action: manipulation }
+/* The keys narrow a little before they take a row of their own. */
+.keypad { display: flex; flex: 1 1 36rem; gap: 0.25rem; max-width: 43rem }
+.keypad button { flex: 1 1 auto; min-width: 0; height: 2.5rem; padding: 0 0.5rem; border: 1px solid var(--edge); background: var(--tile-color); touch-action: manipulation }
 .keypad button:enabled:hover { background: var(--lit) }
-.keypad .digit { color: var(--ink); font-size: 1.1rem; font-weight: 700 }
+.keypad .digit { min-width: 1.9rem; color: var(--ink); font-size: 1.1rem; font-weight: 700 }
 .pencil .digit { border-style: dashed; color: var(--muted-foreground); font-size: 0.9rem; font-style: italic; font-weight: 400 }
 .keypad button[aria-pressed=true], .keypad button[aria-pressed=true]:enabled:hover { background: var(--primary); color: var(--primary-foreground) }
+
+/* Fill's message has a place of its own, so that it neither covers the grids nor moves the keys. */
+.filled { flex: none; align-self: center; width: 4rem; margin: 0; font-size: 0.78rem; font-weight: 600; line-height: 1.15; text-align: center }
 
 @container (width < 38rem) {
   .toolbar { gap: 0.25rem 0 }
@@ -18,7 +22,8 @@
   .tools { gap: 0 }
   .tools .icon { width: 1.9rem; min-width: 0 }
   .tools .primary { padding-inline: 0.5rem }
-  .keypad { display: grid; grid-template-columns: repeat(6, 1fr); width: 100% }
+  .keypad { display: grid; grid-template-columns: repeat(6, 1fr) auto; width: 100% }
   .keypad [aria-label=Erase] { grid-area: 1 / 6 }
+  .filled { grid-area: 1 / 7 }
   .keypad span { display: none }
 }

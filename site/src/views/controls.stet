@@ -2,6 +2,7 @@
 import icons { Icon }
 import widgets/tabs
 import ../cursor
+import ../filling
 import ../game
 import ../hints
 import ../keys
@@ -103,5 +104,15 @@ pub view Keypad() {
     >
       <Icon name={icons.pencil}/><span>"Notes"</span>
     </button>
+    <button
+      data-tip="Fill in each total's last blank"
+      disabled={game.is_solved}
+      on.click={filling.press()}
+    >
+      "Fill"
+    </button>
+    <p class="filled" role="status">
+      if filling.message is some(message) { {message} }
+    </p>
   </div>
 }

@@ -23,6 +23,10 @@ pub view Guide() {
       }
     </ul>
     <p>
+      "Where a total has just one blank, Fill (F) enters the birds that it has left, all across the "
+      "table. A box that this makes a last blank waits for the next press."
+    </p>
+    <p>
       "To add up tallies yourself, use the slate. Select a total or press a comparison, and then "
       "Add (+) or Subtract (−) it. Blanks that don't cancel get small letters, and the slate says "
       "how small or large each can be. When only one count fits, it offers to enter that."
@@ -35,6 +39,9 @@ pub view Guide() {
         </li>
         <li>
           "Select a total to see its boxes. The figure in its corner is how many birds it has left."
+        </li>
+        <li>
+          "Fill trusts your entries, right or wrong. It leaves a last blank alone if its totals disagree, or if no count from 0 to 9 fits."
         </li>
         <li>
           "When no total has just one blank, subtract one from another that overlaps it, or regroup for a fresh look."
