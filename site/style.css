@@ -68,6 +68,9 @@ main [role=tabpanel] { margin: 0; padding: 0 }
 @container (width < 62rem) { .desk { top: -5.8rem } }
 @container (width < 38rem) { .desk { top: -8.2rem } }
 
+/* On a phone, the slate's bar may have a row for an offer. */
+@media (width < 46rem) { .panels :is(.panel, button, summary) { scroll-margin-top: 10rem } }
+
 /* With the grids in one row, everything under the ship fits the window and each panel scrolls by
    itself, so that any of them can be read with the grids in view. */
 @media screen and (width >= 73rem) and (height >= 42rem) {

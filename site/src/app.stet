@@ -17,7 +17,7 @@ import ./views/landfall { Landfall }
 import ./views/masthead { Masthead }
 import ./views/remarks { Remarks }
 import ./views/slate_bar { SlateBar }
-import ./views/slate_card { BoxLimits, SlateCard }
+import ./views/slate_card { Offer, SlateCard }
 import ./cursor
 
 // These are the only ways to regroup, and each claims that it saves nothing.
@@ -29,7 +29,7 @@ claim never uses game.save except [keys.press, Keypad, Tools, HintCard, SlateBar
 // The slate never writes or erases in a box, and only enters a count by the button that offers it.
 claim never uses game.write except [keys.press, Keypad]
 claim never uses game.erase except [keys.press, Keypad, HintCard]
-claim never uses game.enter except [HintCard, BoxLimits]
+claim never uses game.enter except [HintCard, Offer]
 
 // Last blanks are only filled when the player asks.
 claim never uses game.fill_last_blanks except [keys.press, Keypad]

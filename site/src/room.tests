@@ -67,6 +67,51 @@ test "at 390 wide, the chosen sum's foot stays in view while tallies are picked"
   expect feet(tab).size == 1 and feet(tab)[0].ends_with("is at most −1")
 }
 
+const offer = css(".slate-bar .offer button")
+const warning = "Something you've entered can't be right."
+
+test "at 390 wide, the offer is in view with the foot and Tuesday's grid, and Fill enters it too" {
+  set_time_limit(120s)
+  tab = open_tab("/")
+  tab.resize(390, 800)
+  tab.click("Gale")
+  add(tab, "Ceruleans aboard on Tuesday")
+  (box, tuesday) = ("Ceruleans on the cargo on Tuesday", css(".grid:nth-of-type(2)"))
+  expect feet(tab) == ["a is 3"] and tab.texts(css(".slate-bar .offer > *")) == [box, "Enter 3"]
+  for shown in [css(".feet .chosen b"), offer, tuesday] { expect is_in_window(tab, shown) }
+  expect is_clear_of(tab, tuesday, css(".desk")) and not tab.overflows_horizontally(css("html"))
+  tab.click(each("Fill", offer))
+  expect tab.texts(css("[aria-label='{box}'] .entry")) == ["3"] and tab.count(css(".entry")) == 1
+  expect tab.count(offer) == 0 and is_in_window(tab, tuesday)
+}
+
+test "at 390 wide, an offer or the warning stays in view with a long foot, clear of what's picked" {
+  set_time_limit(120s)
+  tab = busy_gale(390)
+  tab.click("Second sum")
+  add(tab, "Ceruleans aboard on Tuesday")
+  tab.click("First sum")
+  is_wrong = each(false, true)
+  if is_wrong { fill(tab, "Ceruleans on the cargo on Tuesday", "5") }
+  finding = if is_wrong { css(".slate-bar p", text: warning) } else { offer }
+  totals: List<Text> = ["Yellow warblers aboard on Monday", "Birds on the crane over all days"]
+  for target in totals + [remark(1), remark(13), remark(1)] {
+    tab.focus(target)
+    tab.press("enter")
+    for shown in [target, css(".feet .chosen b"), finding] { expect is_in_window(tab, shown) }
+    expect is_clear_of(tab, target, css(".desk")) and not tab.overflows_horizontally(css("html"))
+  }
+
+  // Nor do the keys leave the focus under the bar, at either edge of the window.
+  for (start, key, presses) in [(totals[0], "down", 4), (remark(13), "shift+tab", 12)] {
+    tab.focus(start)
+    for _ in 0..presses {
+      tab.press(key)
+      expect is_clear_of(tab, css(":focus"), css(".desk"))
+    }
+  }
+}
+
 test "a small letter is clear of the notes and a hint's capital, at any width and in any grouping" {
   set_time_limit(120s)
   tab = busy_gale(1280)

@@ -38,7 +38,7 @@ pub view SlateCard() {
 view Findings() {
   <div class="findings" aria-live="polite">
     match sums.finding {
-      :contradiction => <p class="danger">"Something you've entered can't be right."</p>
+      :contradiction => <Warning/>
       :limits(boxes) => if not boxes.is_empty() {
         <ul>
           for box in boxes.sorted_by(box => box.offer() is none) key box.at {
@@ -50,18 +50,37 @@ view Findings() {
   </div>
 }
 
-pub view BoxLimits(box: Limits) {
-  live cell = game.puzzle.cells[box.at]
-  live name = crew.name_of(@cell.group())
-  live letter = sums.worked.letters[@cell]
+// A phone has this beside the foot, since the panel is far below the grids.
+pub view FirstFinding() {
+  match sums.finding {
+    :contradiction => <Warning/>
+    :limits(boxes) => if boxes.first_where(box => box.offer() is not none) is some(box) {
+      <div class="offer" key={box.at}><Offer box={box}/></div>
+    }
+  }
+}
+
+view Warning() {
+  <p class="danger">"Something you've entered can't be right."</p>
+}
+
+view BoxLimits(box: Limits) {
+  live letter = sums.worked.letters[game.puzzle.cells[box.at]]
 
   <li class.offer={box.offer() is not none}>
     <span class="limits"><b>{@letter}</b>" {box.words()}"</span>
-    if box.offer() is some(count) {
-      <small>{@name}</small>
-      <button class="small" aria-description={@name} on.click={game.enter(@cell, count)}>
-        "Enter {count}"
-      </button>
-    }
+    <Offer box={box}/>
   </li>
+}
+
+pub view Offer(box: Limits) {
+  live cell = game.puzzle.cells[box.at]
+  live name = crew.name_of(@cell.group())
+
+  if box.offer() is some(count) {
+    <small>{@name}</small>
+    <button class="small" aria-description={@name} on.click={game.enter(@cell, count)}>
+      "Enter {count}"
+    </button>
+  }
 }

@@ -185,3 +185,21 @@ test "a voyage with fewer boxes can follow one whose slate has limits" {
   tab.click("Harbor")
   expect findings(tab) == []
 }
+
+test "only a phone has the slate's first offer by the foot, and the next one takes its place" {
+  tab = open_tab("/")
+  by_foot = css(".slate-bar .offer > *")
+  tab.click("Gale")
+  add(tab, "Ceruleans aboard on Wednesday")
+  tab.click("Second sum")
+  add(tab, "Ceruleans aboard on Tuesday")
+  expect tab.texts(by_foot) == []
+  tab.resize(390, 800)
+  expect tab.texts(by_foot) == ["Ceruleans on the cargo on Tuesday", "Enter 3"]
+  fill(tab, "Ceruleans in the rigging on Wednesday", "5")
+  expect tab.count(css(".findings button")) == 3
+  tab.click(css(".slate-bar .offer button"))
+  expect tab.texts(by_foot) == ["Ceruleans on the cargo on Wednesday", "Enter 0"]
+  tab.click("Harbor")
+  expect tab.texts(by_foot) == []
+}

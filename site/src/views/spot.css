@@ -44,6 +44,7 @@
 
 /* The keypad and the slate's bar are taller here. */
 @media (width < 64rem) { .spot { scroll-margin-bottom: 15rem } }
+@media (width < 46rem) { .spot { scroll-margin-bottom: 17rem } }
 
 @container (width < 2.6rem) {
   .figure { font-size: 0.92rem }
