@@ -2,6 +2,11 @@
 import random
 import test_tabs { BrowserTab, css, open_tab }
 import ./helpers { clear_sheet, notes, strike, voyage_of }
+import ./rules/crew { name_of }
+import ./rules/plain_fill { plain_fill }
+import ./rules/table { Cell }
+import ./rules/tally { Count }
+import ./rules/voyage { Voyage }
 
 with test_tabs
 
@@ -13,6 +18,12 @@ const spots: List<Text> = [
 ]
 
 const voyages: List<(Text, Text)> = [("Harbor", "1"), ("Harbor", "2"), ("Coast", "1")]
+
+const puzzles = [
+  Voyage { route: :harbor, number: 1 }.puzzle(),
+  Voyage { route: :harbor, number: 2 }.puzzle(),
+  Voyage { route: :coast, number: 1 }.puzzle(),
+]
 
 // A total that each of them does give.
 const totals: List<Text> = [
@@ -34,10 +45,13 @@ type Move =
   | put
   | remove
   | wipe
+  | fill
 
 // Digits and the slate's lines come up most, so that there's something to lose.
-const moves: List<Move> =
-  Move.all + List.filled(7, Move.digit) + List.filled(5, Move.put) + [Move.undo, Move.erase]
+const moves: List<Move> = Move.all
+  + List.filled(7, Move.digit)
+  + List.filled(5, Move.put)
+  + [Move.undo, Move.erase, Move.fill]
 
 data Written { figure: Int? = none, notes: List<Int> = [] }
 
@@ -47,6 +61,8 @@ data Line { is_comparison: Bool, is_added: Bool }
 data Paper {
   spots: List<Written> = List.filled(spots.size, Written {}),
   sums: List<List<Line>> = [[], []],
+  // What Fill has entered in any other box.
+  others: Map<Cell, Count> = Map(),
 }
 
 data Model {
@@ -89,6 +105,33 @@ fn Model.erase(edit self, spot: Int) {
   var sheet = copy @sheets[@voyage]
   if sheet.spots[spot].figure.take() is none { sheet.spots[spot].notes.clear() }
   @change(sheet)
+}
+
+fn spot_of(cell: Cell) -> Size? { spots.find(name_of(cell.group())) }
+
+// Returns what the page should say.
+fn Model.fill(edit self) -> Text {
+  var sheet = copy @sheets[@voyage], entries = copy sheet.others
+  for cell in puzzles[@voyage].cells {
+    if spot_of(cell) is some(spot) and sheet.spots[spot].figure is some(figure) {
+      entries[cell] = figure
+    }
+  }
+
+  added = plain_fill(puzzles[@voyage], entries)
+  for cell, count in added {
+    match spot_of(cell) {
+      some(spot) => sheet.spots[spot].figure = Int(count)
+      none => sheet.others[cell] = count
+    }
+  }
+
+  @change(sheet)
+  match added.size {
+    0 => "Nothing to fill."
+    1 => "Filled 1 box."
+    else => "Filled {added.size} boxes."
+  }
 }
 
 // A sum has only the one comparison, so the other way round it always cancels.
@@ -174,7 +217,11 @@ fn make_move(tab: BrowserTab, edit model: Model, edit rng: random.Rng) {
     :remove => remove_line(tab, edit model, edit rng)
     :wipe => {
       if not tab.is_disabled("Wipe the slate") { tab.click("Wipe the slate") }
-      model.change(Paper { spots: model.sheets[model.voyage].spots })
+      model.change(Paper { ..model.sheets[model.voyage], sums: [[], []] })
+    }
+    :fill => {
+      if rng.chance(0.5) { tab.press("f") } else { tab.click("Fill") }
+      expect tab.texts(css(".filled")) == [model.fill()]
     }
   }
 }
@@ -194,8 +241,12 @@ fn expect_sheet(tab: BrowserTab, sheet: Paper) {
     expect notes(tab, spots[i]) == written.notes.filter(_ => figures.is_empty()).map(it => "{it}")
   }
 
+  for cell, count in sheet.others {
+    expect tab.texts(css("[aria-label='{name_of(cell.group())}'] .entry")) == ["{count}"]
+  }
+
   expect tab.count(css(".entry, .jotting, .notes"))
-    == sheet.spots.count(written => written != Written {})
+    == sheet.spots.count(written => written != Written {}) + sheet.others.size
   for side, lines in sheet.sums {
     shown = "{sum_selector(side)} .line:has(button)"
     expect tab.texts(css("{shown} .words")).map(words => words.starts_with("More "))
@@ -229,9 +280,10 @@ fn Model.hear(edit self, sheets: List<Paper>) {
   @sheets = sheets
 }
 
-// What a hint is about, which is the voyage and its two counts.
-fn Model.counts(self) -> (Int, Int?, Int?) {
-  (@voyage, @sheets[@voyage].spots[0].figure, @sheets[@voyage].spots[1].figure)
+// What a hint is about, which is the voyage and its counts.
+fn Model.counts(self) -> (Int, Int?, Int?, Map<Cell, Count>) {
+  sheet = @sheets[@voyage]
+  (@voyage, sheet.spots[0].figure, sheet.spots[1].figure, sheet.others)
 }
 
 test "two tabs that take turns at random each agree with their own model" {

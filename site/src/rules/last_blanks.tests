@@ -1,4 +1,5 @@
 import random
+import ./plain_fill { plain_fill }
 import ./table { Group, Shape }
 import ./voyage { Route, Voyage }
 
@@ -30,34 +31,6 @@ test "a box that's the last blank of two totals is filled only if they agree" {
   for c in [0, 2, 5] { expect count_for_a(tallies, b: 2, c: c) is none }
 }
 
-// Goes total by total, as the player would.
-fn plain_fill(puzzle: Puzzle, sheet: Sheet) -> Sheet {
-  var wanted = Map<Cell, Set<Int>>()
-  for group in puzzle.shape.groups() {
-    var left = Int(puzzle.total_of(group) else continue), blanks = List<Cell>()
-    for cell in puzzle.cells.filter(cell => group.has(cell)) {
-      if puzzle.total_of(cell.group()) is some(birds) {
-        left -= birds
-      } else if sheet.entries.get(cell) is some(entry) {
-        left -= entry
-      } else {
-        blanks.push(cell)
-      }
-    }
-
-    if blanks is [only] { _ = wanted.get_or_insert(only, Set()).add(left) }
-  }
-
-  var filled = copy sheet
-  for cell, figures in wanted {
-    for figure in figures {
-      if figures.size == 1 and 0 <= figure <= 9 { filled.enter(cell, figure) }
-    }
-  }
-
-  filled
-}
-
 test "random sheets, with wrong entries, notes and jottings, are filled as a plain model does" {
   set_time_limit(120s)
   puzzle = Voyage { route: each(Route.all), number: 1 }.puzzle()
@@ -76,9 +49,13 @@ test "random sheets, with wrong entries, notes and jottings, are filled as a pla
       }
     }
 
-    filled = with_last_blanks(puzzle, sheet)
-    expect filled == plain_fill(puzzle, sheet)
-    boxes += filled.entries.size - sheet.entries.size
+    var expected = copy sheet
+    for cell, count in plain_fill(puzzle, sheet.entries) {
+      expected.enter(cell, count)
+      boxes += 1
+    }
+
+    expect with_last_blanks(puzzle, sheet) == expected
   }
 
   expect boxes > 100
