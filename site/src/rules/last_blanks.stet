@@ -123,7 +123,6 @@ pub proof fn fill_is_right_while_the_entries_are(puzzle: Puzzle, sheet: Sheet, a
     if is_last_blank(at, tally, puzzle.cells, known) { filled == puzzle.answer[at] }
   }
 
-  prove completes(known, as_ints(puzzle.answer))
   prove every tally in puzzle.tallies {
     if is_last_blank(at, tally, puzzle.cells, known) {
       has_left(tally, puzzle.answer[at], puzzle.cells, known)
