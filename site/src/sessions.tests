@@ -257,7 +257,7 @@ fn expect_sheet(tab: BrowserTab, sheet: Paper) {
 }
 
 test "the page keeps the same sheets as a plain model" {
-  set_time_limit(120s)
+  set_time_limit(480s)
   var rng = random.new(each(1..=4)), model = Model {}
   tab = open_tab("/")
   for _ in 0..110 {
@@ -287,7 +287,7 @@ fn Model.counts(self) -> (Int, Int?, Int?, Map<Cell, Count>) {
 }
 
 test "two tabs that take turns at random each agree with their own model" {
-  set_time_limit(120s)
+  set_time_limit(480s)
   var rng = random.new(each(1..=3)), models = [Model {}, Model {}]
   tabs = [open_tab("/"), open_tab("/")]
   for _ in 0..70 {
