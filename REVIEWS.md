@@ -1,5 +1,42 @@
 # Reviews
 
+## 2027-01-09, a second look at the same code (3532176)
+
+Two small bugs were found, both for players who enlarge the page or use high contrast. No figure was wrong, and no saved work was lost. The code hasn't changed, so the three bugs of the review below are still open.
+
+### What was tried
+
+All of it was on the released page, in Chromium, and was chosen where the review below didn't look. Touch, window sizes, high contrast and keyboard layouts were emulated.
+
+- 240 voyages, from all four routes, were each finished by hints, undone, and then played at random. About 8,900 hints' workings were read off the page and added up again. Each was true, settled its count, and used no more tallies than its route allows.
+- After each of about 29,000 steps, with wrong entries among them, the page matched a separate model in the slate's lines, letters, feet, limits and warning, the totals' corners, the comparisons' marks, "2 tallies don't match", the thumbnails and the birds on deck. So did the totals at each voyage's end.
+- Short windows, phones on their side, dark mode and high contrast.
+- The Tab order, keys after the focused button has gone, the number pad, and keys from other layouts.
+- Undo's 1,000 steps, a save from before the slate, a tab that was frozen while another wrote, and a save with 998 Gale sheets, where a key took 60 to 170 ms.
+
+### Bugs, worst first
+
+Each starts in a fresh browser, on Harbor 1.
+
+1. **In a short window, the keypad and the slate's bar cover the grids, however you scroll.**
+   - Input: a window of 320 by 225, which is 1280 by 900 zoomed to 400%. Scroll from top to bottom.
+   - Right: the grids can be scrolled into view, since the puzzle can't be played without them.
+   - Seen: no box, total, grouping tab or toolbar button shows at any scroll position. At 320 by 256, the grids show through a strip of 17 px, and the arrow keys leave the selected box hidden. On a small phone on its side (568 by 270, with touch), the strip is 44 px, which is one row without its headings.
+
+2. **In high contrast, a pressed comparison can't be read.**
+   - Input: with forced colors on, as in a Windows contrast theme, press "More yellow warblers than redstarts in the rigging over all days."
+   - Right: it stays readable, as it was before the press. It's the clue that the player has just picked to work on.
+   - Seen: its words turn black on near black (#000 on #121b25) in a dark theme, and white on cream (#fff on #f3ecdc) in a light one.
+
+### For the owner to decide
+
+- **Should the keys go back to the grids once a voyage's number is entered?** Type 7 in Voyage, and press Enter. A box is outlined, and the caption says "Type a digit". Type 3, and click a box: the 3 went into the number, so you're on Harbor 73.
+- **Should a note wipe out its box's entry?** Enter 3, turn Notes on, and press 2 twice. The box is blank, and only Undo brings the 3 back. The code means to do that, but neither README.md nor the guide says so.
+- **Should a screen reader be told of notes and jottings?** With notes 2 and 3, a box's name and description are those of an empty one. With 7 jotted, a total's description and the caption still just say "This total is missing. You can jot your own figure here." That was read from Chromium's accessibility tree, and not heard.
+- **Should a finished table keep showing a wrong jotting?** Jot 9 on Birds on the crane on Monday, and finish. The tile says 9 under "Every tally matches", its caption says 7, and Erase does nothing. README.md says that nothing checks a jotting.
+- **Should missing totals look different from blank boxes in high contrast?** They look the same there, though the guide calls them "the faint tiles".
+- **Should the keys work on a keyboard that isn't Latin?** The F key does nothing on a Russian layout, and nor does a Persian digit in a box, though the voyage's number is written to take any keyboard's digits. The keypad's buttons are the way round.
+
 ## 2027-01-09, after Fill (ea2776c)
 
 Three small bugs were found, all in the controls or the layout. No puzzle, hint, limit or Fill was wrong.
