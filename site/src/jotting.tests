@@ -1,6 +1,6 @@
 // Which digits join the figure that's jotted on a missing total, and which start a new one.
 import test_tabs { BrowserTab, css, open_tab }
-import ./helpers { fill }
+import ./helpers { clear_sheet, fill, pick }
 
 with test_tabs
 
@@ -37,4 +37,113 @@ test "quick presses of the keypad each count, and a digit past 99 starts a new f
   expect jotting(tab) == "30"
   tab.reload()
   expect jotting(tab) == "30"
+}
+
+test "what's typed on a total that was just picked never depends on its old jotting" {
+  set_time_limit(120s)
+  tab = open_tab("/")
+  (name, largest) = each((missing, 99), ("Birds aboard over all days", 199))
+  if name != missing {
+    tab.click("Gale")
+    tab.type("Voyage", "116")
+    tab.press("enter")
+  }
+
+  figures = [0, 1, 9, 10, 19, largest]
+  for earlier in figures {
+    for later in figures {
+      for figure in [earlier, later] {
+        fill(tab, name, "{figure}")
+        expect tab.texts(css(".jotting")) == ["{figure}"]
+      }
+    }
+  }
+}
+
+type Interruption =
+  | reload
+  | same_total
+  | another_box
+  | arrows
+  | comparison
+  | hint
+  | another_voyage
+  | same_voyage
+  | undo_and_redo
+  | erase_and_undo
+  | fill
+  | slate
+  | start_over_and_undo
+  | other_tab
+  | other_tab_and_back
+  | unheard_tab
+
+// Each of these leaves the total selected, with its jotting as it was.
+fn interrupt(tab: BrowserTab, interruption: Interruption) {
+  match interruption {
+    :reload => {
+      tab.reload()
+      tab.focus(missing)
+    }
+    :same_total => tab.click(missing)
+    :another_box => for name in [first, missing] { tab.click(name) }
+    :arrows => for key in ["left", "right"] { tab.press(key) }
+    :comparison => pick(tab, "More yellow warblers than redstarts in the rigging over all days")
+    :hint => {
+      tab.press("h")
+      tab.focus(missing)
+    }
+    :another_voyage => {
+      for label in ["Next voyage", "Previous voyage"] { tab.click(label) }
+      tab.focus(missing)
+    }
+    :same_voyage => {
+      tab.type("Voyage", "01")
+      tab.press("enter")
+      tab.focus(missing)
+    }
+    :undo_and_redo => for label in ["Undo", "Redo"] { tab.click(label) }
+    :erase_and_undo => for label in ["Erase", "Undo"] { tab.click(label) }
+    :fill => tab.press("f")
+    :slate => tab.click("Wipe the slate")
+    :start_over_and_undo => {
+      clear_sheet(tab)
+      tab.click("Undo")
+    }
+    :other_tab => fill(open_tab("/"), first, "3")
+    :other_tab_and_back => {
+      other = open_tab("/")
+      fill(other, first, "3")
+      other.click("Undo")
+    }
+    :unheard_tab => {
+      other = open_tab("/", browser: "other")
+      other.store(:local, "warblers", tab.stored(:local, "warblers"))
+      fill(other, first, "3")
+      tab.store(:local, "warblers", other.stored(:local, "warblers"), is_heard: false)
+    }
+  }
+}
+
+test "a digit starts a new figure after a reload, a pick or any other change to the sheet" {
+  set_time_limit(120s)
+  tab = open_tab("/")
+  for label in ["Birds in the rigging on Monday", "Add"] { tab.click(label) }
+  fill(tab, missing, "1")
+  interrupt(tab, each(Interruption.all))
+  expect jotting(tab) == "1"
+  tab.press("2")
+  expect jotting(tab) == "2"
+  tab.press("3")
+  expect jotting(tab) == "23"
+}
+
+test "it joins the figure after anything else" {
+  set_time_limit(120s)
+  (tab, other) = (open_tab("/"), open_tab("/"))
+  other.click("Coast")
+  fill(tab, missing, "1")
+  each(tab.press("g"), tab.click("By perch"), tab.press("n"), tab.click("Add"), other.press("5"))
+  tab.click(css(".digit", text: "2"))
+  expect jotting(tab) == "12"
 }

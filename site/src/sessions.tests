@@ -79,11 +79,11 @@ fn Model.change(edit self, sheet: Paper) {
   @later.clear()
 }
 
-fn Model.write(edit self, spot: Int, digit: Int) {
+fn Model.write(edit self, spot: Int, digit: Int, follows_digit: Bool) {
   var sheet = copy @sheets[@voyage]
   Written { figure, notes: noted } = copy sheet.spots[spot]
   if spot == 2 {
-    sheet.spots[spot].figure = if figure is some(tens) and tens < 10 {
+    sheet.spots[spot].figure = if follows_digit and figure is some(tens) and tens < 10 {
       10 * tens + digit
     } else {
       digit
@@ -172,12 +172,13 @@ fn remove_line(tab: BrowserTab, edit model: Model, edit rng: random.Rng) {
 fn sum_selector(side: Int) -> Text { ".sum:nth-of-type({side + 1})" }
 
 fn make_move(tab: BrowserTab, edit model: Model, edit rng: random.Rng) {
-  (spot, digit) = (rng.below(spots.size), rng.below(3))
+  spot = rng.below(spots.size)
   tab.click(spots[spot])
   match moves[rng.below(moves.size)] {
-    :digit => {
+    :digit => for typed in 0..=rng.below(3) {
+      digit = rng.below(3)
       if rng.chance(0.5) { tab.press("{digit}") } else { tab.click(css(".digit", text: "{digit}")) }
-      model.write(spot, digit)
+      model.write(spot, digit, typed > 0)
     }
     :erase => {
       if rng.chance(0.5) { tab.press("backspace") } else { tab.click("Erase") }
