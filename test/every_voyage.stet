@@ -9,7 +9,7 @@ import /site/src/rules/hint { hint_for }
 import /site/src/rules/limits { finding_from }
 import /site/src/rules/progress { is_solved, settled_counts }
 import /site/src/rules/puzzle { Puzzle }
-import /site/src/rules/sheet { Sheet }
+import /site/src/rules/sheet { Jotting, Sheet, figure_after }
 import /site/src/rules/slate { Side, Slate, total_at }
 import /site/src/rules/tally { Count, subtotal }
 import /site/src/rules/voyage { Route, Voyage }
@@ -112,9 +112,9 @@ fn check_jottings(puzzle: Puzzle) {
   for group in puzzle.shape.groups() {
     if group.cell() is not none or puzzle.total_of(group) is not none { continue }
     birds = subtotal(group, puzzle.cells, filled).birds
-    var sheet = Sheet()
-    for digit in "{birds}".bytes { sheet.jot(group, digit - '0') }
-    if sheet.jottings.get(group) != birds {
+    var typed: Jotting? = none
+    for digit in "{birds}".bytes { typed = figure_after(typed, digit - '0', group) }
+    if (typed else -1) != birds {
       fail Fault { reason: "has a missing total of {birds} that can't be jotted" }
     }
   }

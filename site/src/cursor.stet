@@ -53,6 +53,7 @@ pub fn regroup(chosen: Grouping) {
 
 pub fn select(chosen: Group) {
   (@selected, @pinned) = (chosen, none)
+  game.end_figure()
   bring_focus()
 }
 
@@ -65,6 +66,7 @@ pub fn point_at(tally: Tally?) { @pointed = tally }
 
 pub fn toggle_pin(tally: Tally) {
   @pinned = if @pinned == tally { none } else { tally }
+  game.end_figure()
 }
 
 // It's 1 for a cell of the total that's in view, or of a comparison's larger side, and -1 for a

@@ -6,7 +6,7 @@ import widgets/toasts
 import ./rules/last_blanks { with_last_blanks }
 import ./rules/logbook { Logbook }
 import ./rules/progress
-import ./rules/sheet { Change, Sheet }
+import ./rules/sheet { Change, Jotting, Sheet, figure_after }
 import ./rules/slate { SlateChange }
 import ./rules/table { Cell, Group }
 import ./rules/tally { Count }
@@ -23,6 +23,9 @@ pub var history = undo.History<Sheet>.new()
 
 // Whether a digit is written as a note, in place of an entry.
 pub var is_pencil = false
+
+// The figure that's being typed on the selected total, which the next digit joins.
+var typed: Jotting? = none
 
 pub live sheet = @logbook.value.sheet_of(@voyage)
 pub live puzzle = @voyage.puzzle()
@@ -60,6 +63,7 @@ fn hear_other_tab() {
 fn take_up_sheet() {
   @last_sheet = copy @sheet
   @history.clear()
+  end_figure()
 }
 
 // Takes in whatever another tab has saved that this one hasn't heard of yet.
@@ -75,6 +79,7 @@ pub fn take_route(route: Route) {
 pub fn sail_to(number: VoyageNumber) { open(Voyage { ..@voyage, number }) }
 
 fn open(chosen: Voyage) {
+  end_figure()
   if chosen == @voyage { return }
   @logbook.change(it => it.open(chosen))
   @voyage = chosen
@@ -88,9 +93,20 @@ pub fn toggle_pencil() { @is_pencil = not @is_pencil }
 
 pub fn write(group: Group, digit: Count) {
   if not can_write(group) { return }
-  cell = group.cell() else return apply(:jot(group, digit))
+  cell = group.cell() else return jot(group, digit)
   apply(if @is_pencil { :note(cell, digit) } else { :enter(cell, digit) })
 }
+
+fn jot(group: Group, digit: Count) {
+  // Another tab may have changed the sheet since the last digit.
+  catch_up()
+  figure = figure_after(@typed, digit, group)
+  apply(:jot(group, figure))
+  @typed = figure
+}
+
+// After any pick, or any change to the sheet, the next digit starts a new figure.
+pub fn end_figure() { @typed = none }
 
 pub fn enter(cell: Cell, count: Count) { apply(:enter(cell, count)) }
 
@@ -156,4 +172,5 @@ fn save(change: Change) {
   current = @voyage
   @logbook.change(it => it.keep(current, change))
   @last_sheet = copy @sheet
+  end_figure()
 }

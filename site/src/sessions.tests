@@ -69,6 +69,8 @@ data Model {
   sheets: List<Paper> = List.filled(voyages.size, Paper {}),
   voyage: Int = 0,
   is_pencil: Bool = false,
+  // The spot of the last move, if that was a digit.
+  typed_on: Int? = none,
   earlier: List<Paper> = [],
   later: List<Paper> = [],
 }
@@ -172,13 +174,16 @@ fn remove_line(tab: BrowserTab, edit model: Model, edit rng: random.Rng) {
 fn sum_selector(side: Int) -> Text { ".sum:nth-of-type({side + 1})" }
 
 fn make_move(tab: BrowserTab, edit model: Model, edit rng: random.Rng) {
-  spot = rng.below(spots.size)
-  tab.click(spots[spot])
-  match moves[rng.below(moves.size)] {
-    :digit => for typed in 0..=rng.below(3) {
-      digit = rng.below(3)
+  (move, digit) = (moves[rng.below(moves.size)], rng.below(3))
+  typed_on = model.typed_on.take()
+  follows_digit = move == :digit and typed_on is not none and rng.chance(0.7)
+  spot = if follows_digit and typed_on is some(same) { same } else { rng.below(spots.size) }
+  if not follows_digit { tab.click(spots[spot]) }
+  match move {
+    :digit => {
       if rng.chance(0.5) { tab.press("{digit}") } else { tab.click(css(".digit", text: "{digit}")) }
-      model.write(spot, digit, typed > 0)
+      model.write(spot, digit, follows_digit)
+      model.typed_on = spot
     }
     :erase => {
       if rng.chance(0.5) { tab.press("backspace") } else { tab.click("Erase") }
@@ -295,6 +300,7 @@ test "two tabs that take turns at random each agree with their own model" {
     mover = rng.below(2)
     watcher = 1 - mover
     tabs[watcher].click("Hint")
+    models[watcher].typed_on = none
     (counts, selected) = (models[watcher].counts(), tabs[watcher].texts(css(".caption strong")))
 
     make_move(tabs[mover], edit models[mover], edit rng)

@@ -65,25 +65,31 @@ pub fn Sheet.note(edit self, cell: Cell, count: Count) {
   if notes.is_empty() { _ = @notes.swap_remove(cell) } else { @notes[cell] = notes.sorted() }
 }
 
-// Only the grand total ever passes 99. The limits are low so that typing over a figure replaces it.
+// Only the grand total ever passes 99.
 fn largest_jotting(group: Group) -> Jotting {
   if group == Group {} { 199 } else { 99 }
 }
 
-// A digit goes on the end of the figure, or starts a new one if that would be too large.
-pub fn Sheet.jot(edit self, group: Group, digit: Count) {
-  spec earlier = (old @jottings).get(group) else 0
-  claim @jottings.get(group) is some(figure)
-    and figure % 10 == digit
-    and figure / 10
+// A digit goes on the end of the figure that's being typed, if there is one, or starts a new one
+// if that would be too large. It isn't given the sheet, so an old jotting can play no part.
+pub fn figure_after(typed: Jotting?, digit: Count, group: Group) -> Jotting {
+  spec earlier = typed else 0
+  claim result % 10 == digit
+    and result / 10
       == if earlier < 10 or (earlier < 20 and group == Group {}) { earlier } else { 0 }
+
+  longer = 10 * (typed else 0) + digit
+  if longer <= largest_jotting(group) { longer } else { digit }
+}
+
+pub fn Sheet.jot(edit self, group: Group, figure: Jotting) {
+  claim @jottings.get(group) == figure
   claim identical(self, Sheet { ..old self, jottings: @jottings })
   claim every other: Group {
     other == group or @jottings.get(other) == (old @jottings).get(other)
   }
 
-  longer = 10 * (@jottings.get(group) else 0) + digit
-  @jottings[group] = if longer <= largest_jotting(group) { longer } else { digit }
+  @jottings[group] = figure
 }
 
 // Erases what shows, which for a cell is its entry before its notes.
@@ -107,7 +113,7 @@ pub fn Sheet.erase(edit self, group: Group) {
 pub type Change =
   | enter(Cell, Count)
   | note(Cell, Count)
-  | jot(Group, Count)
+  | jot(Group, Jotting)
   | erase(Group)
   | on_slate(SlateChange)
   | replace(seen: Sheet, next: Sheet)
@@ -127,11 +133,14 @@ pub fn Sheet.after(self, change: Change) -> Sheet {
       and identical(result, Sheet { ..self, entries: result.entries })
   }
 
+  // A jotting is just the figure that was typed, whatever was there before.
+  claim if change is :jot(group, figure) { result.jottings.get(group) == figure }
+
   var sheet = copy self
   match change {
     :enter(cell, count) => sheet.enter(cell, count)
     :note(cell, count) => sheet.note(cell, count)
-    :jot(group, digit) => sheet.jot(group, digit)
+    :jot(group, figure) => sheet.jot(group, figure)
     :erase(group) => sheet.erase(group)
     :on_slate(work) => sheet.slate = @slate.after(work)
     :replace(seen, next) => if self == seen { sheet = next }

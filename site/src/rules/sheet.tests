@@ -26,19 +26,18 @@ test "a note on an entry reopens it, and shows even if it was there underneath" 
   expect sheet.entries.is_empty() and sheet.notes_on(cell) == [2]
 }
 
+// The figure after each of the digits.
+fn typing(digits: [Count], group: Group) -> List<Jotting> {
+  var figures = List<Jotting>()
+  for digit in digits { figures.push(figure_after(figures.last(), digit, group)) }
+  figures
+}
+
 test "a jotting has up to two digits" {
-  monday = Group { day: :monday }
-  var sheet = Sheet()
-  for digit in [0, 1, 2] { sheet.jot(monday, digit) }
-  expect sheet.jottings.get(monday) == 12
-  sheet.jot(monday, 7)
-  expect sheet.jottings.get(monday) == 7
+  expect typing([0, 1, 2, 7], Group { day: :monday }) == [0, 1, 12, 7]
 }
 
 test "the grand total's jotting goes up to 199, and then starts again" {
-  var sheet = Sheet()
-  for figure in [199, 20, 84, 100, 7] {
-    for digit in "{figure}".bytes { sheet.jot(Group {}, digit - '0') }
-    expect sheet.jottings.get(Group {}) == figure
-  }
+  expect typing([1, 9, 9, 2, 0, 8, 4, 1, 0, 0, 7], Group {})
+    == [1, 19, 199, 2, 20, 8, 84, 1, 10, 100, 7]
 }
