@@ -1,6 +1,6 @@
 // The puzzle can be played in a window as small as 320 by 225.
 import test_tabs { BrowserTab, css, open_blank_tab, wait }
-import ./helpers { feet, grid }
+import ./helpers { add, feet, grid }
 
 with test_tabs
 
@@ -51,4 +51,85 @@ test "in a short window, a grid can be seen whole and written in, and the button
   expect is_seen_whole(tab, css(".spot.selected"), screen)
   for label in ["Undo", "Add", "Hint"] { press(tab, label, screen) }
   expect grid(tab, 1)[0] == ". . 4 ." and feet(tab) == ["a is 3"] and tab.count(css(".hint")) == 1
+}
+
+test "on the largest table, every spot, comparison and button can be pressed there" {
+  set_time_limit(240s)
+  screen = each(zoomed_laptop, phone_on_its_side)
+  tab = open_on(screen)
+  press(tab, "Gale", screen)
+  wait(1s)
+  for number in 1..=4 {
+    for row in 1..=5 {
+      for column in 1..=4 {
+        spot =
+          ".grid:nth-of-type({number}) tbody tr:nth-child({row}) td:nth-of-type({column}) .spot"
+        press(tab, css(spot), screen)
+        expect tab.count(css("{spot}.selected")) == 1
+      }
+    }
+  }
+
+  for number in 1..=13 {
+    remark = css(".remarks li:nth-child({number}) button")
+    press(tab, remark, screen)
+    expect tab.attribute(remark, "aria-pressed") == "true"
+  }
+
+  for label in [
+    "Second sum", "Subtract", "Remove line 1", "First sum", "Add", "Wipe the slate", "Fill",
+    "By species", "By perch", "By day", "Undo", "Redo", "Hint", "Show the working",
+    "Close the hint", "Notes", "0", "9", "Erase", "Start over", "Keep my work", "Start over",
+    "Clear the sheet", "Tips and keys", "Next voyage", "Previous voyage", "Harbor",
+  ] {
+    press(tab, label, screen)
+    wait(600ms)
+    expect not tab.overflows_horizontally(css("html"))
+  }
+}
+
+// The slate's bar is at its tallest, with a foot of 28 letters, an offer and a refusal.
+fn busy_gale(is_touch: Bool) -> BrowserTab {
+  tab = open_on(Screen { width: 1280, height: 800, is_touch })
+  tab.click("Gale")
+  tab.click("Second sum")
+  add(tab, "Ceruleans aboard on Tuesday")
+  tab.click("First sum")
+  add(tab, "More redstarts than blackpolls aboard over all days")
+  add(tab, "More redstarts than ceruleans aboard over all days")
+  for day in ["Monday", "Wednesday"] { add(tab, "Yellow warblers aboard on {day}") }
+  add(tab, "Birds aboard over all days")
+  tab
+}
+
+// There's one on each side of every width at which the keypad and the bar are laid out afresh.
+const widths = [320, 390, 568, 735, 740, 1020, 1030, 1280]
+
+test "a grid that fits the window can be seen whole, whatever the window's size" {
+  set_time_limit(240s)
+  is_touch = each(false, true)
+  (tab, monday) = (busy_gale(is_touch), css(".grid:nth-of-type(1)"))
+  for width in widths {
+    for height in 300..=680 by 20 {
+      tab.resize(width, height)
+      scroll_to(tab, monday)
+      expect is_seen_whole(tab, monday, Screen { width, height })
+    }
+  }
+}
+
+test "the arrow keys keep the selected box in view, whatever the window's size" {
+  set_time_limit(240s)
+  is_touch = each(false, true)
+  tab = busy_gale(is_touch)
+  for width in widths {
+    for height in [225, 480, 560, 640] {
+      tab.resize(width, height)
+      tab.focus("Blackpolls on the crane on Tuesday")
+      for key in ["down", "right", "right", "up", "up", "up", "up", "left", "left"] {
+        tab.press(key)
+        expect is_seen_whole(tab, css(".spot.selected"), Screen { width, height })
+      }
+    }
+  }
 }
