@@ -71,6 +71,13 @@ main [role=tabpanel] { margin: 0; padding: 0 }
 /* On a phone, the slate's bar may have a row for an offer. */
 @media (width < 46rem) { .panels :is(.panel, button, summary) { scroll-margin-top: 10rem } }
 
+/* A window that's too short for the largest grid and the keypad together lets the keypad and the
+   slate's bar scroll away. They're taller in a narrower window. */
+@media (height < 29rem), ((width < 64rem) and (height < 34rem)), ((width < 46rem) and (height < 39rem)) {
+  .desk { position: static }
+  main .board .spot, .panels :is(.panel, button, summary) { scroll-margin: 0.5rem }
+}
+
 /* With the grids in one row, everything under the ship fits the window and each panel scrolls by
    itself, so that any of them can be read with the grids in view. */
 @media screen and (width >= 73rem) and (height >= 42rem) {

@@ -94,6 +94,9 @@ pub fn move(step: cells.Move) {
   next = Position { grid: to.column / width, row: to.line, column: to.column % width }
   select(@grouping.group_at(shape, next))
   focus()
+
+  // At an edge the spot may already have the focus, which then scrolls nothing.
+  Window.scroll_into_view(id_of(@group))
 }
 
 pub fn focus() { Window.focus(id_of(@group)) }

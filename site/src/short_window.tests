@@ -14,6 +14,7 @@ fn open_on(screen: Screen) -> BrowserTab {
   if screen.is_touch { tab.add_touch_screen() }
   tab.resize(screen.width, screen.height)
   tab.visit("/")
+  tab.set_frame_rate(4)
   tab
 }
 
@@ -29,9 +30,11 @@ fn scroll_to(tab: BrowserTab, target: Str) {
   tab.scroll_by(css("body"), 0.0, tab.bounding_box(target).y)
 }
 
-// A press fails if something covers its target.
+// This scrolls to the target, and fails if something covers it. Without the wait, two targets that
+// were scrolled to the same place would be taken for a double press.
 fn press(tab: BrowserTab, target: Str, screen: Screen) {
   if screen.is_touch { tab.tap(target) } else { tab.click(target) }
+  wait(600ms)
 }
 
 test "in a short window, a grid can be seen whole and written in, and the buttons pressed" {
@@ -51,6 +54,15 @@ test "in a short window, a grid can be seen whole and written in, and the button
   expect is_seen_whole(tab, css(".spot.selected"), screen)
   for label in ["Undo", "Add", "Hint"] { press(tab, label, screen) }
   expect grid(tab, 1)[0] == ". . 4 ." and feet(tab) == ["a is 3"] and tab.count(css(".hint")) == 1
+}
+
+test "an arrow key brings the selected box back into view, even at the edge of the grids" {
+  tab = open_on(zoomed_laptop)
+  tab.click("Yellow warblers in the rigging on Monday")
+  scroll_to(tab, css(".desk"))
+  expect not is_seen_whole(tab, css(".spot.selected"), zoomed_laptop)
+  tab.press(each("up", "left", "down", "right"))
+  expect is_seen_whole(tab, css(".spot.selected"), zoomed_laptop)
 }
 
 test "on the largest table, every spot, comparison and button can be pressed there" {
@@ -83,7 +95,6 @@ test "on the largest table, every spot, comparison and button can be pressed the
     "Clear the sheet", "Tips and keys", "Next voyage", "Previous voyage", "Harbor",
   ] {
     press(tab, label, screen)
-    wait(600ms)
     expect not tab.overflows_horizontally(css("html"))
   }
 }

@@ -45,6 +45,7 @@
 /* The keypad and the slate's bar are taller here. */
 @media (width < 64rem) { .spot { scroll-margin-bottom: 15rem } }
 @media (width < 46rem) { .spot { scroll-margin-bottom: 17rem } }
+@media (width < 46rem) and (pointer: coarse) { .spot { scroll-margin-bottom: 20rem } }
 
 @container (width < 2.6rem) {
   .figure { font-size: 0.92rem }
