@@ -1,0 +1,58 @@
+// A double click or tap on Hint, or on the hint's own button, is one press.
+import test_tabs { BrowserTab, css, open_blank_tab, wait }
+
+with test_tabs
+
+data Screen { width: Int, height: Int, is_touch: Bool = false }
+
+fn open_on(screen: Screen) -> BrowserTab {
+  tab = open_blank_tab()
+  if screen.is_touch { tab.add_touch_screen() }
+  tab.resize(screen.width, screen.height)
+  tab.visit("/")
+  tab
+}
+
+// Every press is at the same place in the window, whatever the first one has put there.
+fn press_in_a_row(tab: BrowserTab, target: Str, screen: Screen, times: Int, gap: Duration) {
+  tab.hover(target)
+  box = tab.bounding_box(target)
+  for _ in 0..times {
+    if screen.is_touch {
+      top = tab.bounding_box(css("body")).y
+      tab.finger_down(css("body"), box.x + box.width / 2.0, box.y + box.height / 2.0 - top)
+      tab.finger_up()
+    } else {
+      tab.pointer_down()
+      tab.pointer_up()
+    }
+
+    wait(gap)
+  }
+}
+
+test "a double click or tap on Show the working doesn't enter the count" {
+  set_time_limit(120s)
+  screen =
+    each(Screen { width: 1280, height: 800 }, Screen { width: 390, height: 800, is_touch: true })
+  tab = open_on(screen)
+  tab.click("Hint")
+  press_in_a_row(tab, "Show the working", screen, 2, 120ms)
+  expect tab.texts(css(".progress")) == ["2 of 12 counts settled"]
+  expect tab.texts(css(".hint .foot :is(.words, .amount)")) == ["A is", "3"]
+  wait(1s)
+  tab.click("Enter 3")
+  expect tab.texts(css(".entry")) == ["3"]
+}
+
+test "a double click on Hint doesn't show the working, but two quick presses of H do" {
+  set_time_limit(120s)
+  screen = Screen { width: 1920, height: 1080 }
+  tab = open_on(screen)
+  press_in_a_row(tab, "Hint", screen, 2, 120ms)
+  expect tab.count(css(".working")) == 0 and tab.is_visible("Show the working")
+  expect tab.texts(css(".hint li")) == ["Lookout: Birds in the rigging on Monday: 7."]
+  tab.click("Close the hint")
+  for key in ["h", "h"] { tab.press(key) }
+  expect tab.count(css(".working")) == 1
+}
