@@ -5,8 +5,8 @@ with test_tabs
 
 data Screen { width: Int, height: Int, is_touch: Bool = false }
 
-fn open_on(screen: Screen) -> BrowserTab {
-  tab = open_blank_tab()
+fn open_on(screen: Screen, browser: Str = "tab") -> BrowserTab {
+  tab = open_blank_tab(browser: browser)
   if screen.is_touch { tab.add_touch_screen() }
   tab.resize(screen.width, screen.height)
   tab.visit("/")
@@ -55,4 +55,37 @@ test "a double click on Hint doesn't show the working, but two quick presses of 
   tab.click("Close the hint")
   for key in ["h", "h"] { tab.press(key) }
   expect tab.count(css(".working")) == 1
+}
+
+// A hint's buttons, each with the keys that bring it up.
+const buttons: List<(Text, List<Text>)> = [
+  ("Hint", []),
+  ("Hint", ["h"]),
+  ("Show the working", ["h"]),
+  ("Enter 3", ["h", "h"]),
+  ("Erase it", ["5", "h"]),
+]
+
+// The window's size decides what the later presses land on.
+const screens: List<Screen> = [
+  Screen { width: 1920, height: 1080 },
+  Screen { width: 1280, height: 800 },
+  Screen { width: 320, height: 225 },
+  Screen { width: 390, height: 800, is_touch: true },
+  Screen { width: 568, height: 270, is_touch: true },
+]
+
+// What the player has been told, and has written, after some presses of one button.
+fn outcome(screen: Screen, button: Str, keys: [Text], times: Int) -> (List<Text>, Text?) {
+  tab = open_on(screen, browser: "pressed {times}")
+  for key in keys { tab.press(key) }
+  press_in_a_row(tab, button, screen, times, 120ms)
+  (tab.texts(css(".hint, .caption")), tab.stored(:local, "warblers"))
+}
+
+test "in any window, quick clicks or taps on any of a hint's buttons are the same as one" {
+  set_time_limit(120s)
+  screen = each(screens)
+  (button, keys) = each(buttons)
+  expect outcome(screen, button, keys, 3) == outcome(screen, button, keys, 1)
 }
