@@ -31,6 +31,10 @@ claim never uses game.write except [keys.press, Keypad]
 claim never uses game.erase except [keys.press, Keypad, HintCard]
 claim never uses game.enter except [HintCard, Offer]
 
+// A hint only goes on when the player asks.
+claim never uses hints.ask except [keys.press, Tools, HintCard]
+claim never uses hints.accept except [HintCard]
+
 // Last blanks are only filled when the player asks.
 claim never uses game.fill_last_blanks except [keys.press, Keypad]
 

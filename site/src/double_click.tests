@@ -75,17 +75,36 @@ const screens: List<Screen> = [
   Screen { width: 568, height: 270, is_touch: true },
 ]
 
-// What the player has been told, and has written, after some presses of one button.
-fn outcome(screen: Screen, button: Str, keys: [Text], times: Int) -> (List<Text>, Text?) {
-  tab = open_on(screen, browser: "pressed {times}")
+// What the player has been told, and has written, after a single or a double press of a button.
+fn outcome(screen: Screen, button: Str, keys: [Text], is_double: Bool) -> (List<Text>, Text?) {
+  tab = open_on(screen, browser: "double: {is_double}")
   for key in keys { tab.press(key) }
-  press_in_a_row(tab, button, screen, times, 120ms)
+
+  // Only `double_click` numbers its clicks as a mouse does, which Stet's own guard goes by.
+  if is_double and not screen.is_touch {
+    tab.double_click(button)
+  } else {
+    press_in_a_row(tab, button, screen, if is_double { 2 } else { 1 }, 120ms)
+  }
+
   (tab.texts(css(".hint, .caption")), tab.stored(:local, "warblers"))
 }
 
-test "in any window, quick clicks or taps on any of a hint's buttons are the same as one" {
+test "in any window, a double click or tap on any of a hint's buttons is the same as one press" {
   set_time_limit(120s)
   screen = each(screens)
   (button, keys) = each(buttons)
-  expect outcome(screen, button, keys, 3) == outcome(screen, button, keys, 1)
+  expect outcome(screen, button, keys, true) == outcome(screen, button, keys, false)
+}
+
+test "a click is double for half a second after the last, but Enter on the button always counts" {
+  set_time_limit(120s)
+  screen = Screen { width: 1920, height: 1080 }
+  (gap, workings) = each((450ms, 0), (550ms, 1))
+  tab = open_on(screen)
+  press_in_a_row(tab, "Hint", screen, 3, gap)
+  expect tab.count(css(".working")) == workings
+  tab.press("escape")
+  for _ in 0..2 { tab.press_in("Hint", "enter") }
+  expect tab.count(css(".working")) == 1
 }

@@ -12,6 +12,15 @@ data Request { voyage: Voyage, known: List<Count?>, shows_working: Bool = false 
 
 var request: Request? = none
 
+// Hint is on the toolbar, and the hint's own button is on its card.
+pub type Button = toolbar | card
+
+const double_click_ms = 500.0
+
+// Which of them was last clicked or tapped for the hint that's open, and when either last was.
+var clicked: Button? = none
+var clicked_at: F64? = none
+
 live is_current =
   @request is some(request) and request.voyage == game.voyage and request.known == game.known
 
@@ -59,6 +68,20 @@ pub fn letter_of(group: Group) -> Text? {
   (try @worked).letters.get(try group.cell())
 }
 
+// Each of the two buttons gives more away when it's pressed again, so a double click or tap has to
+// be one press. It goes by the time, since not every browser counts taps.
+pub fn is_new_press(button: Button, click: PointerEvent) -> Bool {
+  is_from_key = click.click_count == 0
+  if is_from_key { return true }
+  is_double = @clicked == button and is_soon_after_click(click)
+  (@clicked, @clicked_at) = (button, click.time_stamp)
+  not is_double
+}
+
+pub fn is_soon_after_click(event: PointerEvent) -> Bool {
+  @clicked_at is some(at) and event.time_stamp - at < double_click_ms
+}
+
 // Asking a second time shows the working.
 pub fn ask() {
   if game.is_solved { return }
@@ -67,7 +90,7 @@ pub fn ask() {
   Window.scroll_into_view("hint")
 }
 
-pub fn close() { @request = none }
+pub fn close() { (@request, @clicked) = (none, none) }
 
 // Enters the count that was worked out, or erases the one that was wrong.
 pub fn accept() {

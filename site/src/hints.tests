@@ -1,4 +1,4 @@
-import test_tabs { BrowserTab, css, open_tab }
+import test_tabs { BrowserTab, css, open_tab, wait }
 import ./helpers { clear_sheet, fill, grid }
 
 with test_tabs
@@ -19,6 +19,7 @@ test "a hint names its tallies, then shows its working, and then enters the coun
   expect tab.texts(css(".working .amount")) == ["+7", "−4", "3"]
   expect tab.texts(css(".foot .words")) == ["A is"]
   expect tab.count(css(".line:nth-child(2) .subtracted[x='0'][y='7']")) == 1
+  wait(500ms)
   tab.click("Enter 3")
   expect grid(tab, 1)[0] == "3 . 4 ." and tab.count(css(".hint")) == 0 and tab.is_focused(first)
   tab.click("Undo")

@@ -1,5 +1,5 @@
 // A tab can write before it has heard of another's change to the same voyage.
-import test_tabs { BrowserTab, open_tab }
+import test_tabs { BrowserTab, open_tab, wait }
 import ./helpers { clear_sheet, fill, grid }
 
 with test_tabs
@@ -64,7 +64,10 @@ test "whatever is written in a tab that's behind, it's as if that tab had been u
         tab.click(second)
         tab.click("Erase")
       }
-      :hint => for label in ["Hint", "Show the working", "Enter 3"] { tab.click(label) }
+      :hint => for label in ["Hint", "Show the working", "Enter 3"] {
+        tab.click(label)
+        wait(500ms)
+      }
     }
   }
 

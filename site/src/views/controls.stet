@@ -55,7 +55,11 @@ pub view Tools() {
       disabled={game.sheet == Sheet()}
       on.click={game.start_over()}
     />
-    <button class="primary" disabled={game.is_solved} on.click={hints.ask()}>
+    <button
+      class="primary"
+      disabled={game.is_solved}
+      on.click={if hints.is_new_press(:toolbar, event) { hints.ask() }}
+    >
       <Icon name={icons.lightbulb}/>"Hint"
     </button>
   </div>

@@ -14,6 +14,11 @@ import ./arithmetic { Working }
 pub view HintCard(hint: Hint) {
   live name = crew.name_of(game.puzzle.cells[hint.target()].group())
 
+  fn press(click: PointerEvent) {
+    if not hints.is_new_press(:card, click) { return }
+    if hint is :mistake(_) or hints.shows_working { hints.accept() } else { hints.ask() }
+  }
+
   <section id="hint" class="panel hint" aria-labelledby="hint-title" aria-live="polite">
     <header>
       <h2 id="hint-title">
@@ -25,7 +30,7 @@ pub view HintCard(hint: Hint) {
     match hint {
       :mistake(_) => {
         <p>"This count isn't right, so anything that you worked out from it may be off too."</p>
-        <button class="primary" on.click={hints.accept()}>"Erase it"</button>
+        <button class="primary" on.click={press(event)}>"Erase it"</button>
       }
       :deduction(_, count) => {
         if hints.shows_working and hints.worked is some(explanation) {
@@ -35,10 +40,7 @@ pub view HintCard(hint: Hint) {
           <Nudge/>
         }
         // This is one button throughout, so that it keeps the focus.
-        <button
-          class="primary"
-          on.click={if hints.shows_working { hints.accept() } else { hints.ask() }}
-        >
+        <button class="primary" on.click={press(event)}>
           if hints.shows_working { "Enter {count}" } else { "Show the working" }
         </button>
       }

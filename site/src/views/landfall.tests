@@ -1,4 +1,4 @@
-import test_tabs { BrowserTab, css, open_tab }
+import test_tabs { BrowserTab, css, open_tab, wait }
 import ../helpers { add, feet, fill, grid, strike }
 
 with test_tabs
@@ -105,6 +105,7 @@ test "following the hints finishes a voyage on the hardest route" {
     tab.click("Hint")
     tab.click("Show the working")
     expect_working_adds_up(tab)
+    wait(500ms)
     tab.click(css(".hint .primary"))
   }
 

@@ -16,6 +16,8 @@ pub view Spot(group: Group) {
   live small_letter = sums.letter_of(group)
   live marking = if @small_letter is some(letter) { " It's {letter} on the slate." } else { "" }
 
+  // Half of a double click on a hint may scroll a spot under the pointer. Stet drops the second
+  // click, but the spot would still be selected if the mouse could give it the focus.
   <button
     id={cursor.id_of(group)}
     class="plain spot"
@@ -31,7 +33,11 @@ pub view Spot(group: Group) {
     aria-label={crew.name_of(group)}
     aria-description={@reading.sentence(group) + @marking}
     tabindex={if @is_selected { 0 } else { -1 }}
-    on.click={cursor.select(group)}
+    on.mousedown={if hints.is_soon_after_click(event) { event.prevent_default() }}
+    on.click={
+      cursor.select(group)
+      cursor.focus()
+    }
     on.focus={if not @is_selected { cursor.select(group) }}
   >
     if hints.letter_of(group) is some(letter) { <span class="letter">{letter}</span> }
