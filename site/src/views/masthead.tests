@@ -85,3 +85,17 @@ test "play goes on when the browser can't save" {
   fill(tab, "Redstarts on the cargo on Monday", "2")
   expect grid(tab, 1) == ["3 . 4 .", "4 2 . 9", "7 . . ."]
 }
+
+test "after Enter on a voyage's number, a digit goes to the grids" {
+  tab = open_tab("/")
+  for digit in ["3", "5"] {
+    tab.type("Voyage", "7")
+    for key in ["enter", digit] { tab.press(key) }
+    expect voyage_of(tab) == "Harbor 7"
+    expect tab.texts(css("[aria-label='{first}'] .entry")) == [digit]
+  }
+
+  tab.type("Voyage", "1000")
+  tab.press("enter")
+  expect tab.is_visible("Choose a voyage from 1 to 999.") and tab.is_focused("Voyage")
+}
