@@ -1,6 +1,7 @@
 // The title, and the choice of route and voyage.
 import icons
 import widgets/toasts
+import ../cursor
 import ../game
 import ../rules/voyage { Route, last_voyage, read_number }
 import ./controls { Tool }
@@ -11,6 +12,20 @@ action sail_to_typed(typed: Text) {
 
   if read_number(typed) is some(number) { return game.sail_to(number) }
   _ = await toasts.show_with_button("Choose a voyage from 1 to {last_voyage}.", "OK", kind: :error)
+}
+
+// A field only reports a number that has changed, and Enter has to leave it for the same one too.
+// A refused number is left to that report.
+fn leave_on_enter(event: KeyEvent, typed: Text) {
+  if event.key != "Enter" or event.repeat or read_number(typed) is none { return }
+
+  // Otherwise the same Enter would press the spot that gets the focus.
+  event.prevent_default()
+  sail_to_typed(typed)
+
+  // By then the cursor is on the new voyage's first blank.
+  await next_draw()
+  cursor.focus()
 }
 
 pub view Masthead() {
@@ -42,6 +57,7 @@ pub view Masthead() {
           inputmode="numeric"
           aria-label="Voyage"
           value="{@number}"
+          on.keydown={await leave_on_enter(event, value)}
           on.change={sail_to_typed(value)}
         />
       </label>
