@@ -46,6 +46,12 @@ PLACES = """selector => {
   return { whole: place(element.getBoundingClientRect()), lines }
 }"""
 
+NUMBER_SWITCHES = """() => {
+  const switches = document.querySelectorAll("[aria-pressed=false]")
+  switches.forEach((button, number) => button.dataset.switch = number)
+  return switches.length
+}"""
+
 
 class Tab:
     """A tab of Chromium, which takes commands through a pipe."""
@@ -97,6 +103,11 @@ class Tab:
     def press(self, selector):
         self.call("selector => document.querySelector(selector).click()", selector)
 
+    def point_at(self, selector):
+        box = self.call(PLACES, selector)["whole"]
+        y = box["y"] + box["height"] / 2 - self.call("() => scrollY")
+        self.send("Input.dispatchMouseEvent", type="mouseMoved", x=box["x"] + box["width"] / 2, y=y)
+
     def picture(self, place):
         return self.send("Page.captureScreenshot", clip={**place, "scale": 1})["data"]
 
@@ -134,18 +145,35 @@ def fresh_page(program, theme):
 
 
 def faults_of_pressing(tab, button):
-    """Presses a button, which has to stay readable and show that it's pressed."""
+    """Presses a button, which has to show that, and stay readable under the pointer or not."""
+    tab.point_at("h1")
     before = tab.look(button)
     tab.press(button)
     tab.wait_for(f"{button}[aria-pressed=true]")
-    if (contrast := tab.contrast(button)) < LEAST_CONTRAST:
-        yield f"{button} has a contrast of {contrast:.2f} once it's pressed"
     if tab.look(button) == before:
         yield f"{button} doesn't look pressed"
+    for pointed in ["h1", button]:
+        tab.point_at(pointed)
+        if (contrast := tab.contrast(button)) < LEAST_CONTRAST:
+            yield f"{button} has a contrast of {contrast:.2f}, with the pointer on {pointed}"
+
+
+def enter(tab, box, count):
+    tab.press(f"[aria-label='{box}']")
+    tab.press(f".digit:nth-child({count + 1})")
 
 
 def faults_of(tab):
-    yield from faults_of_pressing(tab, ".remark")
+    yield from faults_of_pressing(tab, ".remark[data-standing=open]")
+    enter(tab, "Yellow warblers in the rigging on Monday", 3)
+    enter(tab, "Redstarts in the rigging on Tuesday", 0)
+    for count, standing in [(1, "broken"), (2, "met")]:
+        enter(tab, "Yellow warblers in the rigging on Tuesday", count)
+        yield from faults_of_pressing(tab, f".remark[data-standing={standing}]")
+
+    # These are found on the page, so that a new one is covered too. The routes come last.
+    for number in reversed(range(tab.call(NUMBER_SWITCHES))):
+        yield from faults_of_pressing(tab, f"[data-switch='{number}']")
 
 
 def main():
