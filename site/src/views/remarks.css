@@ -27,3 +27,9 @@ li { margin: 0 }
 [data-standing=broken] .words { color: var(--destructive); font-weight: 600 }
 
 @container (width < 30rem) { .author { flex-direction: column; gap: 0; width: 2.6rem; font-size: 0.62rem } }
+
+/* The look gives a pressed button words that only suit its own background, so a pressed comparison
+   keeps the theme's plain colors, and gets a heavy frame. */
+@media (forced-colors: active) {
+  .remark[aria-pressed=true] { forced-color-adjust: auto; background: ButtonFace; color: ButtonText; outline: 4px solid Highlight; outline-offset: -3px }
+}
