@@ -1,5 +1,5 @@
 // A finished table stays finished, even in a tab that hasn't heard that it is.
-import test_tabs { BrowserTab, css, open_tab }
+import test_tabs { BrowserTab, css, open_tab, role }
 import ./helpers { fill, grid }
 
 with test_tabs
@@ -42,4 +42,54 @@ test "a tab that hasn't heard that the table is finished can't write on it" {
       either.reload()
     }
   }
+}
+
+const wrong = "Redstarts on the cargo on Monday"
+
+// The keys and then the buttons that are pressed, on a sheet with a wrong entry, a sum that offers
+// a wrong count, and a box selected that's blank. Some would change nothing on that sheet.
+const attempts: List<(List<Text>, List<Text>)> = [
+  (["9"], []),
+  (["n", "2"], []),
+  (["backspace"], []),
+  (["f"], []),
+  (["h"], []),
+  (["control+z"], []),
+  ([], ["0"]),
+  ([], [wrong, "1"]),
+  ([], [wrong, "Erase"]),
+  ([], ["Birds on the crane on Monday", "9"]),
+  ([], ["Birds on the crane on Monday", "Erase"]),
+  ([], ["Enter 4"]),
+  ([], ["Redstarts aboard on Monday", "Add"]),
+  ([], ["Remove line 1"]),
+  ([], ["Wipe the slate"]),
+  ([], ["Start over", "Clear the sheet"]),
+]
+
+fn expect_finished_as_it_was(tab: BrowserTab, other: BrowserTab) {
+  expect tab.stored(:local, "warblers") == other.stored(:local, "warblers")
+  expect tab.texts(css(".progress")) == ["Every tally matches"] and tab.is_disabled("Undo")
+}
+
+test "whatever that tab tries, nothing is saved, and it shows the table finished" {
+  set_time_limit(120s)
+  tab = open_tab("/")
+  fill(tab, wrong, "1")
+  for label in ["Redstarts aboard on Monday", "Add", first] { tab.click(label) }
+  other = finish_elsewhere(tab)
+  (keys, buttons) = each(attempts)
+  for key in keys { tab.press(key) }
+  for button in buttons { tab.click(role(:button, button)) }
+  expect_finished_as_it_was(tab, other)
+}
+
+test "that's so for each button of a hint that was already open" {
+  set_time_limit(120s)
+  tab = open_tab("/")
+  (keys, button) = each(("h", "Show the working"), ("hh", "Enter 3"), ("5h", "Erase it"))
+  for key in keys.chars { tab.press("{key}") }
+  other = finish_elsewhere(tab)
+  tab.click(button)
+  expect_finished_as_it_was(tab, other)
 }

@@ -169,8 +169,8 @@ fn apply(change: Change) {
 
 // The change is made to the newest saved sheet, which this tab may not have heard of yet.
 fn save(change: Change) {
-  current = @voyage
-  @logbook.change(it => it.keep(current, change))
+  (current, its_puzzle) = (@voyage, @puzzle)
+  @logbook.change(it => it.keep(current, its_puzzle, change))
   @last_sheet = copy @sheet
   end_figure()
 }

@@ -1,5 +1,7 @@
 // What the tabs share: the voyages that were last chosen, and the sheet of every voyage begun.
 import json { Json }
+import ./progress { is_finished }
+import ./puzzle { Puzzle }
 import ./sheet { Change, Sheet }
 import ./voyage { Route, Voyage, VoyageNumber }
 
@@ -36,7 +38,14 @@ pub fn Logbook.open(edit self, voyage: Voyage) {
 }
 
 // Changing one voyage's sheet leaves the others alone, and chooses no voyage.
-pub fn Logbook.keep(edit self, voyage: Voyage, change: Change) {
+pub fn Logbook.keep(edit self, voyage: Voyage, puzzle: Puzzle, change: Change) {
+  // Nothing is written on a finished table, whatever the tab had seen. Only a tab that has seen it
+  // can put another sheet in its place, as Undo and Start over do.
+  spec saved = (old self).sheet_of(voyage)
+  claim if is_finished(puzzle, saved) and not (change is :replace(seen, _) and seen == saved) {
+    identical(@sheet_of(voyage), saved)
+  }
+
   claim identical(@sheet_of(voyage), (old self).sheet_of(voyage).after(change))
   claim every other: Voyage {
     other == voyage or identical(@sheet_of(other), (old self).sheet_of(other))

@@ -69,13 +69,18 @@ pub fn is_solved(puzzle: Puzzle, known: [Count?]) -> Bool {
   puzzle.tallies.all(tally => tally.standing(puzzle.cells, known) == :met)
 }
 
-// A voyage ends just when each count that's the player's to write has been entered, and is right.
-// So notes, jottings and anything that's saved under a photograph can neither end it nor block it.
-pub proof fn right_entries_end_the_voyage(puzzle: Puzzle, sheet: Sheet) {
-  claim is_solved(puzzle, settled_counts(puzzle, sheet)) == every i in 0..puzzle.cells.size {
+// Each count that's the player's to write has been entered, and is right.
+pub spec fn is_finished(puzzle: Puzzle, sheet: Sheet) -> Bool {
+  every i in 0..puzzle.cells.size {
     is_photographed(puzzle, puzzle.cells[i])
       or sheet.entries.get(puzzle.cells[i]) == puzzle.answer[i]
   }
+}
+
+// A voyage ends just then. So notes, jottings and anything that's saved under a photograph can
+// neither end it nor block it.
+pub proof fn right_entries_end_the_voyage(puzzle: Puzzle, sheet: Sheet) {
+  claim is_solved(puzzle, settled_counts(puzzle, sheet)) == is_finished(puzzle, sheet)
 }
 
 // A player who has made no mistake is never told otherwise by the slate, or led into one.

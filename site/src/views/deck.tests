@@ -59,7 +59,7 @@ test "the largest table has every count on deck, and in the totals at landfall" 
   puzzle = voyage.puzzle()
   var logbook = Logbook()
   logbook.open(voyage)
-  for i, cell in puzzle.cells { logbook.keep(voyage, :enter(cell, puzzle.answer[i])) }
+  for i, cell in puzzle.cells { logbook.keep(voyage, puzzle, :enter(cell, puzzle.answer[i])) }
   tab = open_blank_tab()
   tab.store(:local, "warblers", json.encode(logbook))
   tab.visit("/")
