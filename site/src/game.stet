@@ -121,11 +121,7 @@ pub fn fill_last_blanks() -> Int {
   filled.entries.size - seen.entries.size
 }
 
-pub fn change_slate(change: SlateChange) {
-  // Another tab may just have finished the table.
-  catch_up()
-  if not @is_solved { apply(:on_slate(change)) }
-}
+pub fn change_slate(change: SlateChange) { apply(:on_slate(change)) }
 
 // The question is about the sheet that's on show, so it closes if that changes.
 pub action start_over() {
@@ -160,9 +156,11 @@ pub fn step_forward() {
   if @history.redo(edit later) { save(:replace(@sheet, later)) }
 }
 
-// A change that makes no difference isn't a step to undo.
+// A change that's refused, or makes no difference, isn't a step to undo.
 fn apply(change: Change) {
-  if @sheet.after(change) == @sheet { return }
+  // Another tab may just have finished the table.
+  catch_up()
+  if not progress.is_allowed(change, @puzzle, @sheet) or @sheet.after(change) == @sheet { return }
   @history.record(copy @sheet)
   save(change)
 }

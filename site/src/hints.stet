@@ -84,6 +84,8 @@ pub fn is_soon_after_click(event: PointerEvent) -> Bool {
 
 // Asking a second time shows the working.
 pub fn ask() {
+  // Another tab may just have finished the table.
+  game.catch_up()
   if game.is_solved { return }
   @request = Request { voyage: game.voyage, known: game.known, shows_working: @is_current }
   if @target is some(group) { cursor.select(group) }

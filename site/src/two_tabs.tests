@@ -73,9 +73,9 @@ test "whatever is written in a tab that's behind, it's as if that tab had been u
 
   expect saved(behind) == saved(ahead)
 
-  // Nor may Undo now go back to a sheet from before the other tab's work.
+  // Undo takes back just that, and never goes to a sheet from before the other tab's work.
   for _ in 0..3 { behind.press("control+z") }
-  if writing == :jotting { ahead.press("control+z") }
+  ahead.press("control+z")
   expect saved(behind) == saved(ahead)
 }
 

@@ -1,6 +1,6 @@
 // What the tabs share: the voyages that were last chosen, and the sheet of every voyage begun.
 import json { Json }
-import ./progress { is_finished }
+import ./progress { is_allowed, is_finished }
 import ./puzzle { Puzzle }
 import ./sheet { Change, Sheet }
 import ./voyage { Route, Voyage, VoyageNumber }
@@ -46,12 +46,16 @@ pub fn Logbook.keep(edit self, voyage: Voyage, puzzle: Puzzle, change: Change) {
     identical(@sheet_of(voyage), saved)
   }
 
-  claim identical(@sheet_of(voyage), (old self).sheet_of(voyage).after(change))
+  claim if change is :replace(..) or not is_finished(puzzle, saved) {
+    identical(@sheet_of(voyage), saved.after(change))
+  }
+
   claim every other: Voyage {
     other == voyage or identical(@sheet_of(other), (old self).sheet_of(other))
   }
 
   claim identical(self, Logbook { ..old self, sheets: @sheets })
 
-  @sheets[voyage] = @sheet_of(voyage).after(change)
+  sheet = @sheet_of(voyage)
+  if is_allowed(change, puzzle, sheet) { @sheets[voyage] = sheet.after(change) }
 }

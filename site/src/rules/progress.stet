@@ -1,7 +1,7 @@
 // How far a sheet has got with its puzzle.
 import ./limits { finding_from }
 import ./puzzle { Puzzle, as_ints }
-import ./sheet { Sheet }
+import ./sheet { Change, Sheet }
 import ./table { Cell }
 import ./tally { Count, completes, one_cell_is_its_count }
 
@@ -81,6 +81,13 @@ pub spec fn is_finished(puzzle: Puzzle, sheet: Sheet) -> Bool {
 // neither end it nor block it.
 pub proof fn right_entries_end_the_voyage(puzzle: Puzzle, sheet: Sheet) {
   claim is_solved(puzzle, settled_counts(puzzle, sheet)) == is_finished(puzzle, sheet)
+}
+
+// A finished table can be replaced as a whole, by Undo or Start over, but not written on.
+pub fn is_allowed(change: Change, puzzle: Puzzle, sheet: Sheet) -> Bool {
+  claim result == (change is :replace(..) or not is_finished(puzzle, sheet))
+
+  change is :replace(..) or not is_solved(puzzle, settled_counts(puzzle, sheet))
 }
 
 // A player who has made no mistake is never told otherwise by the slate, or led into one.
