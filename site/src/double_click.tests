@@ -1,17 +1,8 @@
 // A double click or tap on Hint, or on the hint's own button, is one press.
-import test_tabs { BrowserTab, css, open_blank_tab, wait }
+import test_tabs { BrowserTab, css, wait }
+import ./helpers { Screen, open_on }
 
 with test_tabs
-
-data Screen { width: Int, height: Int, is_touch: Bool = false }
-
-fn open_on(screen: Screen, browser: Str = "tab") -> BrowserTab {
-  tab = open_blank_tab(browser: browser)
-  if screen.is_touch { tab.add_touch_screen() }
-  tab.resize(screen.width, screen.height)
-  tab.visit("/")
-  tab
-}
 
 // Every press is at the same place in the window, whatever the first one has put there.
 fn press_in_a_row(tab: BrowserTab, target: Str, screen: Screen, times: Int, gap: Duration) {

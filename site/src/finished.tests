@@ -6,7 +6,7 @@ with test_tabs
 
 const first = "Yellow warblers in the rigging on Monday"
 
-fn strike_all(tab: BrowserTab, keys: [Str]) {
+fn press_keys(tab: BrowserTab, keys: [Str]) {
   for key in keys { tab.press(key) }
 }
 
@@ -15,7 +15,7 @@ fn finish_elsewhere(tab: BrowserTab) -> BrowserTab {
   other = open_tab("/", browser: "other")
   other.store(:local, "warblers", tab.stored(:local, "warblers"))
   while not other.is_disabled("Hint") {
-    strike_all(other, ["h", "h"])
+    press_keys(other, ["h", "h"])
     other.press_in(css(".hint .primary"), "enter")
   }
 
@@ -31,7 +31,7 @@ test "a tab that hasn't heard that the table is finished can't write on it" {
   each(
     tab.press("9"),
     tab.press("backspace"),
-    strike_all(tab, ["n", "2"]),
+    press_keys(tab, ["n", "2"]),
     fill(tab, "Birds on the crane on Monday", "9"),
   )
   other.store(:local, "warblers", tab.stored(:local, "warblers"))

@@ -1,4 +1,15 @@
-import test_tabs { BrowserTab, css }
+import test_tabs { BrowserTab, css, open_blank_tab }
+
+pub data Screen { width: Int, height: Int, is_touch: Bool = false }
+
+pub fn open_on(screen: Screen, browser: Str = "tab") -> BrowserTab {
+  tab = open_blank_tab(browser: browser)
+  if screen.is_touch { tab.add_touch_screen() }
+  tab.resize(screen.width, screen.height)
+  tab.visit("/")
+  tab.set_frame_rate(4)
+  tab
+}
 
 // Reads one of the grids, a row at a time, with a dot for each spot that has no figure.
 pub fn grid(tab: BrowserTab, number: Int) -> List<Text> {

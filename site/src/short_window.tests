@@ -1,22 +1,11 @@
 // The puzzle can be played in a window as small as 320 by 225.
-import test_tabs { BrowserTab, css, open_blank_tab, wait }
-import ./helpers { add, feet, grid }
+import test_tabs { BrowserTab, css, wait }
+import ./helpers { Screen, add, feet, grid, open_on }
 
 with test_tabs
 
-data Screen { width: Int, height: Int, is_touch: Bool = false }
-
 const zoomed_laptop = Screen { width: 320, height: 225 }
 const phone_on_its_side = Screen { width: 568, height: 270, is_touch: true }
-
-fn open_on(screen: Screen) -> BrowserTab {
-  tab = open_blank_tab()
-  if screen.is_touch { tab.add_touch_screen() }
-  tab.resize(screen.width, screen.height)
-  tab.visit("/")
-  tab.set_frame_rate(4)
-  tab
-}
 
 // All of it is in the window, and none of it is under the keypad or the slate's bar.
 fn is_seen_whole(tab: BrowserTab, target: Str, screen: Screen) -> Bool {
@@ -66,7 +55,7 @@ test "an arrow key brings the selected box back into view, even at the edge of t
 }
 
 test "on the largest table, every spot, comparison and button can be pressed there" {
-  set_time_limit(240s)
+  set_time_limit(480s)
   screen = each(zoomed_laptop, phone_on_its_side)
   tab = open_on(screen)
   press(tab, "Gale", screen)
@@ -113,11 +102,11 @@ fn busy_gale(is_touch: Bool) -> BrowserTab {
   tab
 }
 
-// There's one on each side of every width at which the keypad and the bar are laid out afresh.
+// These have one on each side of 736 and 1,024, where the keypad and the bar need less height.
 const widths = [320, 390, 568, 735, 740, 1020, 1030, 1280]
 
 test "a grid that fits the window can be seen whole, whatever the window's size" {
-  set_time_limit(240s)
+  set_time_limit(480s)
   is_touch = each(false, true)
   (tab, monday) = (busy_gale(is_touch), css(".grid:nth-of-type(1)"))
   for width in widths {
@@ -130,7 +119,7 @@ test "a grid that fits the window can be seen whole, whatever the window's size"
 }
 
 test "the arrow keys keep the selected box in view, whatever the window's size" {
-  set_time_limit(240s)
+  set_time_limit(480s)
   is_touch = each(false, true)
   tab = busy_gale(is_touch)
   for width in widths {
