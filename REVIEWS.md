@@ -1,5 +1,7 @@
 # Reviews
 
+The ticket "Do what I typed, and let me see the puzzle" has since mended both bugs of the second look, and bugs 1 and 2 of the first. It also settled the questions about the keys after a voyage's number, a note on an entry, a last blank that Fill passes over, and a double click on Hint. The other points stand.
+
 ## 2027-01-09, a second look at the same code (3532176)
 
 Two small bugs were found, both for players who enlarge the page or use high contrast. No figure was wrong, and no saved work was lost. The code hasn't changed, so the three bugs of the review below are still open.
