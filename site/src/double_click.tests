@@ -1,6 +1,6 @@
 // A double click or tap on Hint, or on the hint's own button, is one press.
 import test_tabs { BrowserTab, css, wait }
-import ./helpers { Screen, open_on }
+import ./helpers { Screen, add, fill, open_on }
 
 with test_tabs
 
@@ -98,4 +98,19 @@ test "a click is double for half a second after the last, but Enter on the butto
   tab.press("escape")
   for _ in 0..2 { tab.press_in("Hint", "enter") }
   expect tab.count(css(".working")) == 1
+}
+
+test "a double click on a phone's offer doesn't also take the offer that comes next" {
+  set_time_limit(120s)
+  tab = open_on(Screen { width: 390, height: 800 })
+  tab.click("Gale")
+  add(tab, "Ceruleans aboard on Wednesday")
+  tab.click("Second sum")
+  add(tab, "Ceruleans aboard on Tuesday")
+  fill(tab, "Ceruleans in the rigging on Wednesday", "5")
+  tab.double_click(css(".slate-bar button", text: "Enter 3"))
+  expect tab.texts(css("[aria-label='Ceruleans on the cargo on Tuesday'] .entry")) == ["3"]
+  expect tab.texts(css(".entry")) == ["3", "5"]
+  expect tab.texts(css(".slate-bar .offer > *"))
+    == ["Ceruleans on the cargo on Wednesday", "Enter 0"]
 }

@@ -1,6 +1,6 @@
 // A finished table stays finished, even in a tab that hasn't heard that it is.
 import test_tabs { BrowserTab, css, open_tab, role }
-import ./helpers { fill, grid }
+import ./helpers { clear_sheet, fill, finish_by_hints, grid }
 
 with test_tabs
 
@@ -14,11 +14,7 @@ fn press_keys(tab: BrowserTab, keys: [Str]) {
 fn finish_elsewhere(tab: BrowserTab) -> BrowserTab {
   other = open_tab("/", browser: "other")
   other.store(:local, "warblers", tab.stored(:local, "warblers"))
-  while not other.is_disabled("Hint") {
-    press_keys(other, ["h", "h"])
-    other.press_in(css(".hint .primary"), "enter")
-  }
-
+  finish_by_hints(other)
   tab.store(:local, "warblers", other.stored(:local, "warblers"), is_heard: false)
   other
 }
@@ -92,4 +88,20 @@ test "that's so for each button of a hint that was already open" {
   other = finish_elsewhere(tab)
   tab.click(button)
   expect_finished_as_it_was(tab, other)
+}
+
+test "Start over reopens a finished table, and Undo brings it back locked" {
+  set_time_limit(120s)
+  tab = open_tab("/")
+  finish_by_hints(tab)
+  tab.reload()
+  expect tab.is_disabled("Undo")
+  clear_sheet(tab)
+  expect tab.texts(css(".progress")) == ["2 of 12 counts settled"]
+  tab.click("Undo")
+  expect tab.texts(css(".progress")) == ["Every tally matches"]
+  fill(tab, first, "9")
+  expect grid(tab, 1)[0] == "3 4 4 11"
+  tab.click("Redo")
+  expect tab.texts(css(".progress")) == ["2 of 12 counts settled"]
 }

@@ -73,3 +73,10 @@ pub fn subtract(tab: BrowserTab, name: Str) {
 
 // The foot of each sum on the slate that has any lines.
 pub fn feet(tab: BrowserTab) -> List<Text> { tab.texts(css(".feet b")) }
+
+pub fn finish_by_hints(tab: BrowserTab) {
+  while not tab.is_disabled("Hint") {
+    for key in ["h", "h"] { tab.press(key) }
+    tab.press_in(css(".hint .primary"), "enter")
+  }
+}

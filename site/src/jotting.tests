@@ -147,3 +147,24 @@ test "it joins the figure after anything else" {
   tab.click(css(".digit", text: "2"))
   expect jotting(tab) == "12"
 }
+
+test "a digit that leaves the jotting as it was is no step of Undo, but starts a figure" {
+  tab = open_tab("/")
+  fill(tab, missing, "1")
+  fill(tab, missing, "12")
+  expect jotting(tab) == "12"
+  tab.click("Undo")
+  expect jotting(tab) == "1"
+  tab.click("Undo")
+  expect jotting(tab) == "" and tab.is_disabled("Undo")
+}
+
+test "a press of Fill that fills nothing doesn't end the figure" {
+  tab = open_tab("/")
+  tab.click("Coast")
+  fill(tab, "Birds on the crane on Tuesday", "1")
+  tab.press("f")
+  expect tab.texts(css(".filled")) == ["Nothing to fill."]
+  tab.press("2")
+  expect tab.texts(css(".jotting")) == ["12"] and not tab.is_visible("Nothing to fill.")
+}

@@ -1,5 +1,5 @@
 import test_tabs { BrowserTab, css, open_tab, wait }
-import ../helpers { add, feet, fill, grid, strike }
+import ../helpers { add, feet, fill, finish_by_hints, grid, strike, voyage_of }
 
 with test_tabs
 
@@ -110,4 +110,29 @@ test "following the hints finishes a voyage on the hardest route" {
   }
 
   expect tab.is_visible("Land ho! Every tally matches.")
+}
+
+fn finish_voyage(route: Str, number: Str) -> BrowserTab {
+  tab = open_tab("/")
+  tab.click(route)
+  tab.type("Voyage", number)
+  tab.press("enter")
+  finish_by_hints(tab)
+  expect tab.is_visible("Land ho! Every tally matches.")
+  tab
+}
+
+test "a route's last voyage only offers a harder route" {
+  set_time_limit(120s)
+  tab = finish_voyage("Harbor", "999")
+  expect tab.texts(css(".landfall button")) == ["Try a harder route"]
+  tab.click("Try a harder route")
+  expect voyage_of(tab) == "Coast 1"
+}
+
+test "the hardest route only offers to sail on, and its last voyage offers nothing" {
+  set_time_limit(120s)
+  number = each("1", "999")
+  offers: List<Text> = if number == "1" { ["Sail on"] } else { [] }
+  expect finish_voyage("Gale", number).texts(css(".landfall button")) == offers
 }
