@@ -1,16 +1,20 @@
 // The hint that's open. It first names the tallies to use, and only then shows the working.
 import ./cursor
 import ./game
+import ./moving_on { lasting }
 import ./rules/explanation { Explanation, explain }
 import ./rules/hint { Hint, hint_for }
 import ./rules/table { Group }
 import ./rules/tally { Count, Tally }
 import ./rules/voyage { Voyage }
 
-// A hint is about the counts as they were, so it closes when one of them changes.
-data Request { voyage: Voyage, known: List<Count?>, shows_working: Bool = false }
+type Stage = tallies | working
 
-var request: Request? = none
+// A hint is about the counts as they were, so it closes when one of them changes.
+live stage = lasting<Stage, (Voyage, List<Count?>)>((game.voyage, game.known))
+
+pub live is_open = @stage.value is not none
+pub live shows_working = @stage.value == :working
 
 // Hint is on the toolbar, and the hint's own button is on its card.
 pub type Button = toolbar | card
@@ -21,18 +25,13 @@ const double_click_ms = 500.0
 var clicked: Button? = none
 var clicked_at: F64? = none
 
-live is_current =
-  @request is some(request) and request.voyage == game.voyage and request.known == game.known
+task forget_click {
+  run while @clicked is not none and not @is_open
 
-// Otherwise the hint would open again if the counts came back to what they were.
-task forget_closed_hint {
-  run while @request is not none and not @is_current
-
-  close()
+  @clicked = none
 }
 
-pub live current: Hint? = if @is_current { hint_for(game.puzzle, game.known) } else { none }
-pub live shows_working = @is_current and (@request?.shows_working else false)
+pub live current: Hint? = if @is_open { hint_for(game.puzzle, game.known) } else { none }
 pub live target: Group? = @current.map(hint => game.puzzle.cells[hint.target()].group())
 
 pub live worked: Explanation? = if @current is some(:deduction(step, _)) {
@@ -87,12 +86,12 @@ pub fn ask() {
   // Another tab may just have finished the table.
   game.catch_up()
   if game.is_solved { return }
-  @request = Request { voyage: game.voyage, known: game.known, shows_working: @is_current }
+  @stage.set(if @is_open { :working } else { :tallies })
   if @target is some(group) { cursor.select(group) }
   Window.scroll_into_view("hint")
 }
 
-pub fn close() { (@request, @clicked) = (none, none) }
+pub fn close() { @stage.clear() }
 
 // Enters the count that was worked out, or erases the one that was wrong.
 pub fn accept() {

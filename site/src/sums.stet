@@ -1,6 +1,7 @@
 // The player's own work on the slate: which sum is being filled, and what the two come to.
 import ./cursor { Scene }
 import ./game
+import ./moving_on { lasting }
 import ./rules/explanation { explain_slate }
 import ./rules/limits { finding_from }
 import ./rules/slate { Refusal, Side, Slate, refusal_of, total_at }
@@ -9,13 +10,9 @@ import ./rules/working { Sign, Term }
 
 pub var chosen = Side.first
 
-// What the player was looking at when they pressed Add or Subtract.
-data Attempt { scene: Scene, side: Side }
-
-live attempt = Attempt { scene: cursor.scene, side: @chosen }
-
-var refused: (Attempt, Refusal)? = none
-pub live refusal = @refused?.1
+// A refusal is about one press of Add or Subtract, so choosing the other sum ends it too.
+live refused = lasting<Refusal, (Scene, Side)>((cursor.scene, @chosen))
+pub live refusal = @refused.value
 
 live slate = game.sheet.slate
 pub live worked = explain_slate(@slate, game.puzzle.tallies, game.puzzle.cells, game.known)
@@ -26,13 +23,6 @@ task start_with_first {
   restart on game.voyage
 
   @chosen = :first
-}
-
-// A refusal is about one attempt, so it goes once the player has moved on.
-task forget_refusal {
-  run while @refused is some((about, _)) and about != @attempt
-
-  @refused = none
 }
 
 // A line that goes away under the pointer never hears the pointer leave.
@@ -52,14 +42,12 @@ pub fn put(sign: Sign) {
   game.catch_up()
   if game.is_solved { return }
   tally = cursor.pinned
-    else (total_at(cursor.group, game.puzzle.tallies) catch why { return refuse(why) })
+    else (total_at(cursor.group, game.puzzle.tallies) catch why { return @refused.set(why) })
 
   term = Term { sign, tally }
-  if refusal_of(term, @slate.sum(@chosen)) is some(why) { return refuse(why) }
+  if refusal_of(term, @slate.sum(@chosen)) is some(why) { return @refused.set(why) }
   game.change_slate(:put(@chosen, term))
 }
-
-fn refuse(why: Refusal) { @refused = (copy @attempt, why) }
 
 pub fn remove(side: Side, at: Size, line: Term) { game.change_slate(:remove(side, at, line)) }
 
