@@ -7,7 +7,6 @@ import ./rules/sheet { Sheet }
 import ./rules/table { Group }
 import ./rules/tally { Tally }
 import ./rules/voyage { Voyage }
-import ./rules/working { Term }
 
 pub var grouping = Grouping.day
 
@@ -16,8 +15,7 @@ pub var last_grouping = Grouping.day
 
 var selected: Group? = none
 
-// A tally is lit on the grids while the pointer is on it, or once it's been pressed.
-var pointed: Tally? = none
+// The comparison that's been pressed, which Add and Subtract take in place of the selected spot.
 pub var pinned: Tally? = none
 
 pub live group = if @selected is some(selected) and game.puzzle.shape.has(selected) {
@@ -39,7 +37,7 @@ fn first_blank() -> Group {
 task start_afresh {
   restart on game.voyage
 
-  (@selected, @pointed, @pinned) = (none, none, none)
+  (@selected, @pinned) = (none, none)
   @last_grouping = @grouping
   bring_focus()
 }
@@ -62,22 +60,9 @@ fn bring_focus() {
   if Window.find(".spot", "id").any(((_, has_focus)) => has_focus) { focus() }
 }
 
-pub fn point_at(tally: Tally?) { @pointed = tally }
-
 pub fn toggle_pin(tally: Tally) {
   @pinned = if @pinned == tally { none } else { tally }
   game.end_figure()
-}
-
-// It's 1 for a cell of the total that's in view, or of a comparison's larger side, and -1 for a
-// cell of the smaller side.
-pub fn light_on(spot: Group) -> Int {
-  cell = spot.cell() else return 0
-  if (if @pointed is none { @pinned } else { @pointed }) is some(tally) {
-    return Term { sign: 1, tally }.weight(cell)
-  }
-
-  if spot != @group and @group.has(cell) { 1 } else { 0 }
 }
 
 // The keys treat the grids as one wide sheet, side by side.

@@ -50,13 +50,6 @@ pub live tallies: List<Tally> = {
   used
 }
 
-// A line that goes away under the pointer never hears the pointer leave.
-task let_go {
-  restart on @current, @shows_working
-
-  cursor.point_at(none)
-}
-
 pub fn uses_total_of(group: Group) -> Bool {
   @tallies.any(tally => tally is :total(counted, _) and counted == group)
 }

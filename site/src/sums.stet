@@ -25,13 +25,6 @@ task start_with_first {
   @chosen = :first
 }
 
-// A line that goes away under the pointer never hears the pointer leave.
-task let_go {
-  restart on @slate
-
-  cursor.point_at(none)
-}
-
 pub fn letter_of(group: Group) -> Text? { @worked.letters.get(try group.cell()) }
 
 pub fn choose(side: Side) { @chosen = side }

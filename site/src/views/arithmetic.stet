@@ -1,8 +1,8 @@
 // One column of arithmetic, in a hint or on the slate. Beside each line are the cells that it adds
 // or subtracts.
 import icons
-import ../cursor
 import ../game
+import ../lights
 import ../rules/crew
 import ../rules/explanation { Column }
 import ../rules/progress { settled_count }
@@ -55,8 +55,8 @@ pub view SlateWorking(column: Column, on.remove: Size) {
 view TermLine(term: Term, children: view()) {
   <div
     class="line"
-    on.pointerenter={cursor.point_at(term.tally)}
-    on.pointerleave={cursor.point_at(none)}
+    on.pointerenter={lights.point_at(term.tally)}
+    on.pointerleave={lights.point_at(none)}
   >
     <Footprint terms={[term]}/>
     match term.tally {

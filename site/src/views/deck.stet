@@ -1,6 +1,7 @@
 // The ship on one day, with a bird aboard for every one in a settled count.
 import ../cursor
 import ../game
+import ../lights
 import ../rules/progress { settled_count }
 import ../rules/table { Cell, Day, Group }
 import ../rules/tally { subtotal }
@@ -92,7 +93,7 @@ view Flock(cell: Cell) {
     data-perch={cell.perch.name}
     transform="translate({ledge_x(cell.perch)} {ledge_y(cell.species)})"
   >
-    if cursor.light_on(cell.group()) > 0 or cursor.group == cell.group() {
+    if lights.light_on(cell.group()) > 0 or cursor.group == cell.group() {
       <path class="glow" d="M-124 1H124"/>
     }
     for number in 0..@count {

@@ -1,8 +1,8 @@
 // The panel that gives a hint.
 import icons
-import ../cursor
 import ../game
 import ../hints
+import ../lights
 import ../rules/crew
 import ../rules/hint { Hint }
 import ../rules/tally { Tally }
@@ -66,7 +66,7 @@ view Nudge() {
 }
 
 view Source(tally: Tally) {
-  <li on.pointerenter={cursor.point_at(tally)} on.pointerleave={cursor.point_at(none)}>
+  <li on.pointerenter={lights.point_at(tally)} on.pointerleave={lights.point_at(none)}>
     <Footprint terms={[Term { sign: 1, tally }]}/>
     <span><b>"{crew.author_of(tally).title}: "</b>{crew.sentence_for(tally)}</span>
   </li>

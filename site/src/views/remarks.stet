@@ -3,6 +3,7 @@ import icons { Icon }
 import ../cursor
 import ../game
 import ../hints
+import ../lights
 import ../rules/crew
 import ../rules/reading { remarks_on }
 import ../rules/tally { Tally }
@@ -33,8 +34,8 @@ view Remark(tally: Tally) {
     data-standing={@standing.name}
     aria-pressed={cursor.pinned == tally}
     on.click={cursor.toggle_pin(tally)}
-    on.pointerenter={cursor.point_at(tally)}
-    on.pointerleave={cursor.point_at(none)}
+    on.pointerenter={lights.point_at(tally)}
+    on.pointerleave={lights.point_at(none)}
   >
     <span class="author"><SailorIcon sailor={@author}/>{@author.title}</span>
     <span class="words">{crew.sentence_for(tally)}</span>

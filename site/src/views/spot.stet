@@ -3,6 +3,7 @@ import icons { Icon }
 import ../cursor
 import ../game
 import ../hints
+import ../lights
 import ../rules/crew
 import ../rules/reading { read_spot }
 import ../rules/table { Cell, Group }
@@ -26,8 +27,8 @@ pub view Spot(group: Group) {
     class.broken={@reading is :total(_, _, :broken)}
     class.cited={hints.uses_total_of(group)}
     class.selected={@is_selected}
-    class.lit={cursor.light_on(group) > 0}
-    class.fewer={cursor.light_on(group) < 0}
+    class.lit={lights.light_on(group) > 0}
+    class.fewer={lights.light_on(group) < 0}
     class.lettered={@small_letter is not none}
     data-sailor={crew.counter_of(group).name}
     aria-label={crew.name_of(group)}
