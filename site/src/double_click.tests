@@ -1,6 +1,6 @@
-// A double click or tap on Hint, or on the hint's own button, is one press.
-import test_tabs { BrowserTab, css, wait }
-import ./helpers { Screen, add, fill, open_on }
+// A double click or tap is one press, on a hint's buttons and on the slate's.
+import test_tabs { BrowserTab, css, open_tab, wait }
+import ./helpers { Screen, add, feet, fill, open_on }
 
 with test_tabs
 
@@ -113,4 +113,15 @@ test "a double click on a phone's offer doesn't also take the offer that comes n
   expect tab.texts(css(".entry")) == ["3", "5"]
   expect tab.texts(css(".slate-bar .offer > *"))
     == ["Ceruleans on the cargo on Wednesday", "Enter 0"]
+}
+
+test "a double click removes one line, and leaves nothing lit" {
+  tab = open_tab("/")
+  for _ in 0..3 { add(tab, "Birds in the rigging on Monday") }
+  tab.click("Yellow warblers in the rigging on Monday")
+  tab.double_click("Remove line 1")
+  expect feet(tab) == ["2a is 6"]
+  wait(1s)
+  tab.click("Wipe the slate")
+  expect tab.count(css(".spot.lit")) == 0
 }

@@ -15,22 +15,6 @@ live stage = lasting<Stage, (Voyage, List<Count?>)>((game.voyage, game.known))
 
 pub live is_open = @stage.value is not none
 pub live shows_working = @stage.value == :working
-
-// Hint is on the toolbar, and the hint's own button is on its card.
-pub type Button = toolbar | card
-
-const double_click_ms = 500.0
-
-// Which of them was last clicked or tapped for the hint that's open, and when either last was.
-var clicked: Button? = none
-var clicked_at: F64? = none
-
-task forget_click {
-  run while @clicked is not none and not @is_open
-
-  @clicked = none
-}
-
 pub live current: Hint? = if @is_open { hint_for(game.puzzle, game.known) } else { none }
 pub live target: Group? = @current.map(hint => game.puzzle.cells[hint.target()].group())
 
@@ -58,20 +42,6 @@ pub fn uses_total_of(group: Group) -> Bool {
 pub fn letter_of(group: Group) -> Text? {
   if not @shows_working and @target != group { return none }
   (try @worked).letters.get(try group.cell())
-}
-
-// Each of the two buttons gives more away when it's pressed again, so a double click or tap has to
-// be one press. It goes by the time, since not every browser counts taps.
-pub fn is_new_press(button: Button, click: PointerEvent) -> Bool {
-  is_from_key = click.click_count == 0
-  if is_from_key { return true }
-  is_double = @clicked == button and is_soon_after_click(click)
-  (@clicked, @clicked_at) = (button, click.time_stamp)
-  not is_double
-}
-
-pub fn is_soon_after_click(event: PointerEvent) -> Bool {
-  @clicked_at is some(at) and event.time_stamp - at < double_click_ms
 }
 
 // Asking a second time shows the working.

@@ -33,7 +33,8 @@ pub view Working(column: Column) {
 // One of the slate's sums. It sends the number of a line that's to be removed.
 pub view SlateWorking(column: Column, on.remove: Size) {
   <div class="working removable" tabindex="-1">
-    // Every line is drawn anew when one goes, so that a double click can't take two.
+    // The key draws every line anew when one goes, so that a double click can't take two
+    // (double_click.stet).
     for i, term in column.terms key (i, column.terms.size) {
       <TermLine term={term}>
         <Tool

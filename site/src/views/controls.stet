@@ -2,6 +2,7 @@
 import icons { Icon }
 import widgets/tabs
 import ../cursor
+import ../double_click
 import ../filling
 import ../game
 import ../hints
@@ -58,7 +59,7 @@ pub view Tools() {
     <button
       class="primary"
       disabled={game.is_solved}
-      on.click={if hints.is_new_press(:toolbar, event) { hints.ask() }}
+      on.click={double_click.press_once(:toolbar, event, () => hints.ask())}
     >
       <Icon name={icons.lightbulb}/>"Hint"
     </button>

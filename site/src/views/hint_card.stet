@@ -1,5 +1,6 @@
 // The panel that gives a hint.
 import icons
+import ../double_click
 import ../game
 import ../hints
 import ../lights
@@ -15,8 +16,9 @@ pub view HintCard(hint: Hint) {
   live name = crew.name_of(game.puzzle.cells[hint.target()].group())
 
   fn press(click: PointerEvent) {
-    if not hints.is_new_press(:card, click) { return }
-    if hint is :mistake(_) or hints.shows_working { hints.accept() } else { hints.ask() }
+    double_click.press_once(:card, click, () => {
+      if hint is :mistake(_) or hints.shows_working { hints.accept() } else { hints.ask() }
+    })
   }
 
   <section id="hint" class="panel hint" aria-labelledby="hint-title" aria-live="polite">

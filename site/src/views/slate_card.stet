@@ -55,6 +55,8 @@ pub view FirstFinding() {
   match sums.finding {
     :contradiction => <Warning/>
     :limits(boxes) => if boxes.first_where(box => box.offer() is not none) is some(box) {
+      // The key draws the next offer anew, so that a double click can't take two
+      // (double_click.stet).
       <div class="offer" key={box.at}><Offer box={box}/></div>
     }
   }

@@ -1,4 +1,4 @@
-import test_tabs { BrowserTab, css, open_tab, wait }
+import test_tabs { BrowserTab, css, open_tab }
 import ../helpers { add, feet, fill, grid, notes, subtract }
 
 with test_tabs
@@ -53,17 +53,6 @@ test "any line can be removed, and that and a wipe are each one step of Undo" {
   expect tab.is_disabled("Wipe the slate") and tab.is_disabled("Start over")
   tab.press("control+z")
   expect feet(tab) == both
-}
-
-test "a double click removes one line, and leaves nothing lit" {
-  tab = open_tab("/")
-  for _ in 0..3 { add(tab, monday) }
-  tab.click(first)
-  tab.double_click("Remove line 1")
-  expect feet(tab) == ["2a is 6"]
-  wait(1s)
-  tab.click("Wipe the slate")
-  expect tab.count(css(".spot.lit")) == 0
 }
 
 test "a tab that's behind doesn't wipe lines that it hasn't shown" {

@@ -1,6 +1,7 @@
 // One tile of a grid, which is a count or a total.
 import icons { Icon }
 import ../cursor
+import ../double_click
 import ../game
 import ../hints
 import ../lights
@@ -17,8 +18,6 @@ pub view Spot(group: Group) {
   live small_letter = sums.letter_of(group)
   live marking = if @small_letter is some(letter) { " It's {letter} on the slate." } else { "" }
 
-  // Half of a double click on a hint may scroll a spot under the pointer. Stet drops the second
-  // click, but the spot would still be selected if the mouse could give it the focus.
   <button
     id={cursor.id_of(group)}
     class="plain spot"
@@ -34,7 +33,7 @@ pub view Spot(group: Group) {
     aria-label={crew.name_of(group)}
     aria-description={@reading.sentence(group) + @marking}
     tabindex={if @is_selected { 0 } else { -1 }}
-    on.mousedown={if hints.is_soon_after_click(event) { event.prevent_default() }}
+    on.mousedown={double_click.ignore_second_half(event)}
     on.click={
       cursor.select(group)
       cursor.focus()
