@@ -1,8 +1,8 @@
 // Warblers on the Cargo Deck: a puzzle of overlapping bird counts.
 import widgets/dialog
 import widgets/tabs
-import widgets/toasts
 import widgets/tooltips
+import ./cursor
 import ./game
 import ./hints
 import ./keys
@@ -15,10 +15,10 @@ import ./views/guide { Guide }
 import ./views/hint_card { HintCard }
 import ./views/landfall { Landfall }
 import ./views/masthead { Masthead }
+import ./views/notices { Notices }
 import ./views/remarks { Remarks }
 import ./views/slate_bar { SlateBar }
 import ./views/slate_card { Offer, SlateCard }
-import ./cursor
 
 // These are the only ways to regroup, and each claims that it saves nothing.
 claim never uses cursor.regroup except [GroupingTabs, keys.next_grouping]
@@ -51,7 +51,7 @@ claim before game.clear(_) { dialog.confirm returned true }
 
 view Page() {
   <div class="page" on.keydown={keys.press(event)}>
-    <toasts.ToastList/>
+    <Notices/>
     <Masthead/>
     <Deck/>
     <main>

@@ -1,8 +1,6 @@
 // The puzzle that's being played, and what the player has written on it.
 import storage
 import extra/undo
-import widgets/dialog
-import widgets/toasts
 import ./rules/last_blanks { with_last_blanks }
 import ./rules/logbook { Logbook }
 import ./rules/progress
@@ -13,6 +11,9 @@ import ./rules/tally { Count }
 import ./rules/voyage { Route, Voyage, VoyageNumber }
 
 live logbook = storage.slot("warblers", Logbook(), on.outside_change: hear_other_tab())
+
+// A tab that read the logbook before it was damaged still has it, and so has lost nothing.
+pub live has_lost_save = @logbook.is_unreadable and @logbook.found is none
 
 // The logbook is shared by every tab, but this is one tab's own, and outlasts a reload.
 live bookmark = storage.slot("voyage", Logbook().voyage(), area: :session, shows_notice: false)
@@ -40,19 +41,6 @@ task move_bookmark {
   restart on @voyage
 
   @bookmark.set(@voyage)
-}
-
-// A tab that read the logbook before it was damaged still has it, and so has lost nothing.
-task announce_damage {
-  await until @logbook.is_unreadable and @logbook.found is none
-
-  // A screen reader only announces what's added to a list that it has already seen.
-  await sleep(200ms)
-  toasts.show(
-    "Your saved voyages couldn't be read, so they have started afresh.",
-    kind: :error,
-    duration: 0s,
-  )
 }
 
 fn hear_other_tab() {
@@ -123,28 +111,7 @@ pub fn fill_last_blanks() -> Int {
 
 pub fn change_slate(change: SlateChange) { apply(:on_slate(change)) }
 
-// The question is about the sheet that's on show, so it closes if that changes.
-pub action start_over() {
-  skip if running
-
-  (asked, seen) = (@voyage, copy @sheet)
-  await race(
-    () => if await agrees_to_clear(asked) { clear(seen) },
-    () => { await until @voyage != asked or @sheet != seen },
-  )
-}
-
-fn agrees_to_clear(asked: Voyage) -> Bool {
-  await dialog.confirm(
-    "Start over on {asked.route.label}, voyage {asked.number}?",
-    detail: "This clears the counts, notes, jottings and sums that you've written on its sheet.",
-    accept: "Clear the sheet",
-    decline: "Keep my work",
-    is_destructive: true,
-  )
-}
-
-fn clear(seen: Sheet) { apply(:replace(seen, Sheet())) }
+pub fn clear(seen: Sheet) { apply(:replace(seen, Sheet())) }
 
 pub fn step_back() {
   var earlier = copy @sheet

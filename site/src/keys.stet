@@ -7,6 +7,7 @@ import ./game
 import ./hints
 import ./rules/layout { Grouping }
 import ./rules/tally { Count }
+import ./start_over
 import ./sums
 
 pub type Action = pencil | erase | fill | regroup | add | subtract | hint | close_hint | undo | redo
@@ -35,7 +36,7 @@ const synonyms: List<Command<Action>> = [
 var listener = shortcuts.Listener()
 
 pub fn press(event: KeyEvent) {
-  if event.in_text_field or game.start_over.running { return }
+  if event.in_text_field or start_over.ask.running { return }
   if @listener.press(event, commands + synonyms) is some(chosen) {
     // Only these two are safe to repeat while their keys are held, since each reverses the other.
     if not event.repeat or chosen is :undo | :redo { run(chosen) }

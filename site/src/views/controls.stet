@@ -10,6 +10,7 @@ import ../keys
 import ../rules/layout { Grouping }
 import ../rules/progress { broken_tallies }
 import ../rules/sheet { Sheet }
+import ../start_over
 
 pub view Toolbar() {
   <div class="toolbar">
@@ -54,7 +55,7 @@ pub view Tools() {
       label="Start over"
       icon={icons.trash_2}
       disabled={game.sheet == Sheet()}
-      on.click={game.start_over()}
+      on.click={start_over.ask()}
     />
     <button
       class="primary"
