@@ -18,6 +18,9 @@ var selected: Group? = none
 // The comparison that's been pressed, which Add and Subtract take in place of the selected spot.
 pub var pinned: Tally? = none
 
+// How many times the player has picked a spot or a comparison, even the same one again.
+pub var picks = 0
+
 pub live group = if @selected is some(selected) and game.puzzle.shape.has(selected) {
   selected
 } else {
@@ -50,8 +53,8 @@ pub fn regroup(chosen: Grouping) {
 }
 
 pub fn select(chosen: Group) {
-  (@selected, @pinned) = (chosen, none)
-  game.end_figure()
+  @selected = chosen
+  pick(none)
   bring_focus()
 }
 
@@ -60,9 +63,11 @@ fn bring_focus() {
   if Window.find(".spot", "id").any(((_, has_focus)) => has_focus) { focus() }
 }
 
-pub fn toggle_pin(tally: Tally) {
-  @pinned = if @pinned == tally { none } else { tally }
-  game.end_figure()
+pub fn toggle_pin(tally: Tally) { pick(if @pinned == tally { none } else { tally }) }
+
+fn pick(comparison: Tally?) {
+  @pinned = comparison
+  @picks += 1
 }
 
 // The keys treat the grids as one wide sheet, side by side.

@@ -1,6 +1,6 @@
 // Fill, and what it says of its last press.
 import ./cursor { Scene }
-import ./game
+import ./moves
 import ./moving_on { lasting }
 
 live boxes_filled = lasting<Int, Scene>(cursor.scene)
@@ -12,8 +12,5 @@ pub live message: Text? = match @boxes_filled.value {
 }
 
 pub fn press() {
-  // Another tab may just have written in a last blank, or finished the table.
-  game.catch_up()
-  if game.is_solved { return }
-  @boxes_filled.set(game.fill_last_blanks())
+  if moves.fill_last_blanks() is some(boxes) { @boxes_filled.set(boxes) }
 }

@@ -1,6 +1,7 @@
 // The hint that's open. It first names the tallies to use, and only then shows the working.
 import ./cursor
 import ./game
+import ./moves
 import ./moving_on { lasting }
 import ./rules/explanation { Explanation, explain }
 import ./rules/hint { Hint, hint_for }
@@ -46,12 +47,11 @@ pub fn letter_of(group: Group) -> Text? {
 
 // Asking a second time shows the working.
 pub fn ask() {
-  // Another tab may just have finished the table.
-  game.catch_up()
-  if game.is_solved { return }
-  @stage.set(if @is_open { :working } else { :tallies })
-  if @target is some(group) { cursor.select(group) }
-  Window.scroll_into_view("hint")
+  game.if_unfinished(() => {
+    @stage.set(if @is_open { :working } else { :tallies })
+    if @target is some(group) { cursor.select(group) }
+    Window.scroll_into_view("hint")
+  })
 }
 
 pub fn close() { @stage.clear() }
@@ -62,8 +62,8 @@ pub fn accept() {
   cell = game.puzzle.cells[hint.target()]
   close()
   match hint {
-    :mistake(_) => game.erase(cell.group())
-    :deduction(_, count) => game.enter(cell, count)
+    :mistake(_) => moves.erase(cell.group())
+    :deduction(_, count) => moves.enter(cell, count)
   }
 
   cursor.select(cell.group())

@@ -168,3 +168,15 @@ test "a press of Fill that fills nothing doesn't end the figure" {
   tab.press("2")
   expect tab.texts(css(".jotting")) == ["12"] and not tab.is_visible("Nothing to fill.")
 }
+
+test "a figure ends even if one press both hears of another tab's change and reverses it" {
+  (tab, other) = (open_tab("/"), open_tab("/", browser: "other"))
+  for label in ["Birds in the rigging on Monday", "Add"] { tab.click(label) }
+  fill(tab, missing, "1")
+  other.store(:local, "warblers", tab.stored(:local, "warblers"))
+  for label in ["Birds in the rigging on Monday", "Add"] { other.click(label) }
+  tab.store(:local, "warblers", other.stored(:local, "warblers"), is_heard: false)
+  tab.click("Remove line 1")
+  tab.press("2")
+  expect jotting(tab) == "2"
+}

@@ -3,8 +3,8 @@ import extra/data_table/cells
 import widgets/shortcuts { Command }
 import ./cursor
 import ./filling
-import ./game
 import ./hints
+import ./moves
 import ./rules/layout { Grouping }
 import ./rules/tally { Count }
 import ./start_over
@@ -46,7 +46,7 @@ pub fn press(event: KeyEvent) {
   if event.ctrl or event.meta or event.alt { return }
 
   if event.key.parse_digits(10) is some(number) and Count.of(number) is some(digit) {
-    if not event.repeat { game.write(cursor.group, digit) }
+    if not event.repeat { moves.write(cursor.group, digit) }
   } else if is_arrow(event) and cells.move_for(event.key, false, false) is some(move) {
     event.prevent_default()
     cursor.move(move)
@@ -57,16 +57,16 @@ pub fn is_arrow(event: KeyEvent) -> Bool { event.key.starts_with("Arrow") }
 
 fn run(chosen: Action) {
   match chosen {
-    :pencil => game.toggle_pencil()
-    :erase => game.erase(cursor.group)
+    :pencil => moves.toggle_pencil()
+    :erase => moves.erase(cursor.group)
     :fill => filling.press()
     :regroup => next_grouping()
     :add => sums.put(1)
     :subtract => sums.put(-1)
     :hint => hints.ask()
     :close_hint => hints.close()
-    :undo => game.step_back()
-    :redo => game.step_forward()
+    :undo => moves.undo()
+    :redo => moves.redo()
   }
 }
 

@@ -1,6 +1,7 @@
 // The question that Start over asks before it clears a sheet.
 import widgets/dialog
 import ./game
+import ./moves
 import ./rules/voyage { Voyage }
 
 // The question is about the sheet that's on show, so it closes if that changes.
@@ -9,7 +10,7 @@ pub action ask() {
 
   (asked, seen) = (game.voyage, copy game.sheet)
   await race(
-    () => if await agrees_to_clear(asked) { game.clear(seen) },
+    () => if await agrees_to_clear(asked) { moves.clear(seen) },
     () => { await until game.voyage != asked or game.sheet != seen },
   )
 }

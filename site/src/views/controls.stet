@@ -6,7 +6,9 @@ import ../double_click
 import ../filling
 import ../game
 import ../hints
+import ../history
 import ../keys
+import ../moves
 import ../rules/layout { Grouping }
 import ../rules/progress { broken_tallies }
 import ../rules/sheet { Sheet }
@@ -39,18 +41,8 @@ pub view GroupingTabs() {
 
 pub view Tools() {
   <div class="tools">
-    <Tool
-      label="Undo"
-      icon={icons.undo_2}
-      disabled={not game.history.can_undo()}
-      on.click={game.step_back()}
-    />
-    <Tool
-      label="Redo"
-      icon={icons.redo_2}
-      disabled={not game.history.can_redo()}
-      on.click={game.step_forward()}
-    />
+    <Tool label="Undo" icon={icons.undo_2} disabled={not history.can_undo} on.click={moves.undo()}/>
+    <Tool label="Redo" icon={icons.redo_2} disabled={not history.can_redo} on.click={moves.redo()}/>
     <Tool
       label="Start over"
       icon={icons.trash_2}
@@ -86,11 +78,11 @@ pub view Tool(label: Str, icon: icons.Drawing, ...button) {
 }
 
 pub view Keypad() {
-  live is_locked = not game.can_write(cursor.group)
+  live is_locked = not moves.can_write(cursor.group)
 
-  <div class="keypad" class.pencil={game.is_pencil} role="group" aria-label="Keypad">
+  <div class="keypad" class.pencil={moves.is_pencil} role="group" aria-label="Keypad">
     for digit in 0..=9 {
-      <button class="digit" disabled={@is_locked} on.click={game.write(cursor.group, digit)}>
+      <button class="digit" disabled={@is_locked} on.click={moves.write(cursor.group, digit)}>
         "{digit}"
       </button>
     }
@@ -98,15 +90,15 @@ pub view Keypad() {
       aria-label="Erase"
       data-tip="Erase"
       disabled={@is_locked}
-      on.click={game.erase(cursor.group)}
+      on.click={moves.erase(cursor.group)}
     >
       <Icon name={icons.eraser}/>
     </button>
     <button
       aria-label="Notes"
       data-tip="Pencil in the counts that might fit"
-      aria-pressed={game.is_pencil}
-      on.click={game.toggle_pencil()}
+      aria-pressed={moves.is_pencil}
+      on.click={moves.toggle_pencil()}
     >
       <Icon name={icons.pencil}/><span>"Notes"</span>
     </button>

@@ -1,5 +1,6 @@
 // The panel that sets out the slate's two sums, and what they show.
 import ../game
+import ../moves
 import ../rules/crew
 import ../rules/limits { Limits }
 import ../rules/slate { Side }
@@ -11,7 +12,7 @@ pub view SlateCard() {
     <fieldset disabled={game.is_solved}>
       <header>
         <h2 id="slate-title">"Your slate"</h2>
-        <button class="ghost small" disabled={sums.is_empty} on.click={sums.wipe()}>
+        <button class="ghost small" disabled={sums.is_empty} on.click={moves.wipe_slate()}>
           "Wipe the slate"
         </button>
       </header>
@@ -25,7 +26,7 @@ pub view SlateCard() {
           } else {
             <SlateWorking
               column={column}
-              on.remove={sums.remove(side, value, column.terms[value])}
+              on.remove={moves.remove_line(side, value, column.terms[value])}
             />
           }
         </section>
@@ -81,7 +82,7 @@ pub view Offer(box: Limits) {
 
   if box.offer() is some(count) {
     <small>{@name}</small>
-    <button class="small" aria-description={@name} on.click={game.enter(@cell, count)}>
+    <button class="small" aria-description={@name} on.click={moves.enter(@cell, count)}>
       "Enter {count}"
     </button>
   }
