@@ -24,22 +24,30 @@ pub data Column {
 
 pub data Explanation { columns: List<Column>, letters: Map<Cell, Text> }
 
+// The target is A, and a hint's added lines come before its subtracted ones.
 pub fn explain(step: Step, cells: [Cell], known: [Count?]) -> Explanation {
+  sums = sums_in(step)
   var letters = Map<Cell, Text>()
   letters[cells[step.target]] = "A"
-
-  // A floor subtracts the target, which reads better when it's turned round to add it.
-  floor = negated(step.floor)
-  if floor == step.ceiling {
-    return Explanation { columns: [set_out(:exactly, floor, cells, known, edit letters)], letters }
+  for (_, terms) in sums {
+    for cell in blanks_left_by([terms], cells, known) {
+      if not letters.has(cell) { letters[cell] = capital_letter(letters.size) }
+    }
   }
 
-  var columns: List<Column> = [set_out(:at_most, step.ceiling, cells, known, edit letters)]
-  if not floor.is_empty() {
-    columns.push(set_out(:at_least, floor, cells, known, edit letters))
-  }
+  columns = sums.map(((relation, terms)) => {
+    set_out(relation, terms.sorted_by(term => -term.sign), cells, known, letters)
+  })
 
   Explanation { columns, letters }
+}
+
+fn sums_in(step: Step) -> List<(Relation, List<Term>)> {
+  // A floor subtracts the target, which reads better when it's turned round to add it.
+  floor = negated(step.floor)
+  if floor == step.ceiling { return [(:exactly, floor)] }
+  if floor.is_empty() { return [(:at_most, step.ceiling)] }
+  [(:at_most, step.ceiling), (:at_least, floor)]
 }
 
 // There's a column for each sum, even an empty one. Lines stay in the order that they went in.
@@ -51,19 +59,22 @@ pub fn explain_slate(
 ) -> Explanation {
   sums = Side.all.map(side => slate.lines(side, tallies))
   var letters = Map<Cell, Text>()
-  for i, cell in cells {
-    if known[i] is none and sums.any(lines => weight_in(lines, cell) != 0) {
-      letters[cell] = small_letter(letters.size)
-    }
-  }
-
-  columns = sums.map(lines => Column {
-    ..set_out(relation_of(lines), lines, cells, known, edit letters),
-    terms: lines,
-  })
-
+  for cell in blanks_left_by(sums, cells, known) { letters[cell] = small_letter(letters.size) }
+  columns = sums.map(lines => set_out(relation_of(lines), lines, cells, known, letters))
   Explanation { columns, letters }
 }
+
+// The blanks that don't cancel from all of the sums, in the table's order. Each needs a letter.
+fn blanks_left_by(sums: [List<Term>], cells: [Cell], known: [Count?]) -> List<Cell> {
+  var blanks = List<Cell>()
+  for i, cell in cells {
+    if known[i] is none and sums.any(terms => weight_in(terms, cell) != 0) { blanks.push(cell) }
+  }
+
+  blanks
+}
+
+fn capital_letter(index: Int) -> Text { "{Char(u8(Int('A') + index))}" }
 
 // No table has enough cells to get past "az".
 fn small_letter(index: Int) -> Text { "{"a".repeat(index / 26)}{Char(u8(Int('a') + index % 26))}" }
@@ -78,7 +89,7 @@ fn set_out(
   terms: [Term],
   cells: [Cell],
   known: [Count?],
-  edit letters: Map<Cell, Text>,
+  letters: Map<Cell, Text>,
 ) -> Column {
   var settled = List<Int>(), unknowns = List<Unknown>()
   for i, cell in cells {
@@ -87,14 +98,13 @@ fn set_out(
     if known[i] is some(count) {
       settled.push(weight * count)
     } else {
-      next_letter = "{Char(u8(Int('A') + letters.size))}"
-      unknowns.push(Unknown { letter: letters.get_or_insert(cell, next_letter), weight })
+      unknowns.push(Unknown { letter: letters[cell], weight })
     }
   }
 
   Column {
     relation,
-    terms: terms.sorted_by(term => -term.sign),
+    terms,
     settled,
     unknowns: unknowns.sorted_by(unknown => (unknown.letter.size, unknown.letter[..])),
   }
