@@ -67,13 +67,13 @@ pub fn Shape.groups(self) -> List<Group> {
 
   var groups = List<Group>()
   for d, day in each_and_all(@all_days()) {
-    invariant @lists_first(groups, 20 * d)
+    invariant @lists_first(groups, rank_at(d, 0, 0))
 
     for s, species in each_and_all(@all_species()) {
-      invariant @lists_first(groups, 20 * d + 4 * s)
+      invariant @lists_first(groups, rank_at(d, s, 0))
 
       for p, perch in each_and_all(@all_perches()) {
-        invariant @lists_first(groups, 20 * d + 4 * s + p)
+        invariant @lists_first(groups, rank_at(d, s, p))
 
         groups.push(Group { species, perch, day })
       }

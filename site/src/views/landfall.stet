@@ -18,12 +18,12 @@ pub view Landfall() {
 
   <section class="panel landfall" aria-labelledby="landfall-title">
     <h2 id="landfall-title">"Land ho! Every tally matches."</h2>
-    <p>"You counted {birds_in(Group {})} warblers over {@route.shape.days} days."</p>
+    <p>"You counted {birds_counted(Group {})} warblers over {@route.shape.days} days."</p>
     <ul>
       for species in @route.shape.all_species() {
         <li>
           <BirdIcon species={species}/>
-          <b>"{birds_in(Group { species })}"</b>
+          <b>"{birds_counted(Group { species })}"</b>
           <span><strong>"{species.label}. "</strong>{field_note(species)}</span>
         </li>
       }
@@ -41,4 +41,4 @@ pub view Landfall() {
   </section>
 }
 
-fn birds_in(group: Group) -> Int { subtotal(group, game.puzzle.cells, game.known).birds }
+fn birds_counted(group: Group) -> Int { subtotal(group, game.puzzle.cells, game.known).birds }

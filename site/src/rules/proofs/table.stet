@@ -1,11 +1,22 @@
 // Why a shape lists each of its groups and cells once.
 part of table
 
-// The groups are listed in this order.
+// Each axis has a place for every choice that the largest table has, and a last one for "all".
+const species_places = Species.all.size + 1
+const perch_places = Perch.all.size + 1
+
+// The groups are listed by day, then by species and then by perch, so their places along those axes
+// are the digits of a number that only goes up.
+spec fn rank_at(day: Int, species: Int, perch: Int) -> Int {
+  (day * species_places + species) * perch_places + perch
+}
+
 spec fn Shape.rank(self, group: Group) -> Int {
-  20 * (if group.day is some(day) { Int(day) } else { @days })
-    + 4 * (if group.species is some(species) { Int(species) } else { @species })
-    + (if group.perch is some(perch) { Int(perch) } else { @perches })
+  rank_at(
+    if group.day is some(day) { Int(day) } else { @days },
+    if group.species is some(species) { Int(species) } else { @species },
+    if group.perch is some(perch) { Int(perch) } else { @perches },
+  )
 }
 
 spec fn Shape.lists_first(self, groups: [Group], rank: Int) -> Bool {
