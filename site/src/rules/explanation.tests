@@ -1,16 +1,7 @@
 import random
-import ./table { Group, Shape }
+import ./helpers { a_over_b, cells, minus, plus, rigging, yellow }
+import ./table { Group }
 import ./voyage { Route, Voyage }
-
-// Monday's four cells come first: the yellow warblers' two, and then the redstarts'.
-const cells = Shape { species: 2, perches: 2, days: 2 }.cells()
-
-const yellow = Tally.total(Group { species: :yellow, day: :monday }, 3)
-const rigging = Tally.total(Group { perch: :rigging, day: :monday }, 2)
-const more_aloft = Tally.more(cells[0].group(), cells[1].group())
-
-fn plus(tally: Tally) -> Term { Term { sign: 1, tally } }
-fn minus(tally: Tally) -> Term { Term { sign: -1, tally } }
 
 fn written(step: Step, monday: List<Count?>) -> List<Text> {
   explain(step, cells, monday + [1, 1, 1, 1]).columns.map(
@@ -19,15 +10,13 @@ fn written(step: Step, monday: List<Count?>) -> List<Text> {
 }
 
 test "an exact sum is one column, in which a subtracted count is added back" {
-  terms = [minus(rigging), plus(yellow)]
+  terms = [minus(rigging(2)), plus(yellow(3))]
   expect written(Step { target: 1, ceiling: terms, floor: negated(terms) }, [none, none, 1, none])
     == ["[-1] A is 2. So A is 2."]
 }
 
 test "a squeeze is two columns, and half a bird rounds inward" {
-  four = Tally.total(Group { species: :yellow, day: :monday }, 4)
-  three = Tally.total(Group { perch: :rigging, day: :monday }, 3)
-  step = Step { target: 0, ceiling: [plus(three)], floor: [minus(four), minus(more_aloft)] }
+  step = Step { target: 0, ceiling: [plus(rigging(3))], floor: [minus(yellow(4)), minus(a_over_b)] }
   expect written(step, [none, none, none, none]) == [
     "[] A + B is at most 3. No count is below zero, so A is at most 3.",
     "[] 2A is at least 5. Counts are whole, so A is at least 3.",
@@ -35,28 +24,28 @@ test "a squeeze is two columns, and half a bird rounds inward" {
 }
 
 test "a total that's used up leaves zero" {
-  step = Step { target: 2, ceiling: [plus(rigging)], floor: [] }
+  step = Step { target: 2, ceiling: [plus(rigging(2))], floor: [] }
   expect written(step, [2, none, none, none]) == ["[2] A is at most 0. So A is 0."]
 }
 
 fn feet(slate: Slate, monday: List<Count?>) -> List<Text> {
-  explain_slate(slate, [yellow, rigging, more_aloft], cells, monday + [1, 1, 1, 1]).columns
+  explain_slate(slate, [yellow(3), rigging(2), a_over_b], cells, monday + [1, 1, 1, 1]).columns
     .filter(column => not column.terms.is_empty())
     .map(column => column.foot())
 }
 
 test "the slate's sums share their letters, and a blank that cancels in both has none" {
   blank: List<Count?> = [none, none, none, none]
-  first: List<Term> = [minus(yellow), plus(rigging)]
+  first: List<Term> = [minus(yellow(3)), plus(rigging(2))]
   expect feet(Slate { first }, blank) == ["−a + b is −1"]
-  expect feet(Slate { first, second: [minus(more_aloft), minus(more_aloft)] }, blank)
+  expect feet(Slate { first, second: [minus(a_over_b), minus(a_over_b)] }, blank)
     == ["−b + c is −1", "−2a + 2b is at most −2"]
-  expect feet(Slate { second: [plus(more_aloft), plus(rigging)] }, [none, none, 0, none])
+  expect feet(Slate { second: [plus(a_over_b), plus(rigging(2))] }, [none, none, 0, none])
     == ["2a − b is at least 3"]
 }
 
 test "a sum with no blanks says so only if it's true" {
-  slate = Slate { first: [plus(yellow)], second: [each(plus(more_aloft), minus(more_aloft))] }
+  slate = Slate { first: [plus(yellow(3))], second: [each(plus(a_over_b), minus(a_over_b))] }
   nothing = "Nothing is blank in this sum."
   expect feet(slate, [2, 1, none, none]) == [nothing, nothing]
   expect feet(slate, [3, 1, none, none]) == ["0 is −1", nothing]
@@ -65,8 +54,7 @@ test "a sum with no blanks says so only if it's true" {
 }
 
 test "a line that isn't one of the tallies is left out of the working" {
-  foreign = Tally.total(Group { species: :yellow, day: :monday }, 7)
-  expect feet(Slate { first: [plus(foreign), plus(rigging)] }, [none, none, none, none])
+  expect feet(Slate { first: [plus(yellow(7)), plus(rigging(2))] }, [none, none, none, none])
     == ["a + b is 2"]
 }
 

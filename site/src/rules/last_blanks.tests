@@ -1,32 +1,27 @@
 import random
+import ./helpers { cells, rigging, yellow }
 import ./plain_fill { plain_fill }
-import ./table { Group, Shape }
+import ./table { Group }
 import ./voyage { Route, Voyage }
-
-// Monday's four cells come first, and are called a to d here. Tuesday's are settled.
-const cells = Shape { species: 2, perches: 2, days: 2 }.cells()
-
-fn a_and_b(birds: Int) -> Tally { :total(Group { species: :yellow, day: :monday }, birds) }
-fn a_and_c(birds: Int) -> Tally { :total(Group { perch: :rigging, day: :monday }, birds) }
 
 fn count_for_a(tallies: [Tally], b: Count? = none, c: Count? = none) -> Count? {
   count_for(0, tallies, cells, [none, b, c, none, 1, 1, 1, 1])
 }
 
 test "a total's one blank gets what's left, from 0 to 9" {
-  expect count_for_a([a_and_b(5)], b: 2) == 3
-  expect count_for_a([a_and_b(5)], b: 5) == 0 and count_for_a([a_and_b(14)], b: 5) == 9
-  expect count_for_a([a_and_b(5)], b: 6) is none and count_for_a([a_and_b(14)], b: 4) is none
+  expect count_for_a([yellow(5)], b: 2) == 3
+  expect count_for_a([yellow(5)], b: 5) == 0 and count_for_a([yellow(14)], b: 5) == 9
+  expect count_for_a([yellow(5)], b: 6) is none and count_for_a([yellow(14)], b: 4) is none
 }
 
 test "two blanks or a comparison fill nothing, even where only one count fits" {
-  expect count_for_a([a_and_b(0)]) is none and count_for_a([]) is none
+  expect count_for_a([yellow(0)]) is none and count_for_a([]) is none
   expect count_for_a([:more(cells[1].group(), cells[0].group())], b: 1) is none
-  expect count_for_a([a_and_b(5), :more(cells[1].group(), cells[0].group())], b: 2) == 3
+  expect count_for_a([yellow(5), :more(cells[1].group(), cells[0].group())], b: 2) == 3
 }
 
 test "a box that's the last blank of two totals is filled only if they agree" {
-  tallies = each([a_and_b(5), a_and_c(4)], [a_and_c(4), a_and_b(5)])
+  tallies = each([yellow(5), rigging(4)], [rigging(4), yellow(5)])
   expect count_for_a(tallies, b: 2, c: 1) == 3 and count_for_a(tallies, b: 2) == 3
   for c in [0, 2, 5] { expect count_for_a(tallies, b: 2, c: c) is none }
 }

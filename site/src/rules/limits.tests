@@ -1,17 +1,6 @@
 import random
-import ./table { Group, Shape }
+import ./helpers { a_over_b, cells, minus, plus, rigging, yellow }
 import ./voyage { Route, Voyage }
-
-// Monday's four cells come first, and are called a to d here. Tuesday's are settled.
-const cells = Shape { species: 2, perches: 2, days: 2 }.cells()
-
-fn yellow(birds: Int) -> Tally { :total(Group { species: :yellow, day: :monday }, birds) }
-fn rigging(birds: Int) -> Tally { :total(Group { perch: :rigging, day: :monday }, birds) }
-
-const a_over_b = Tally.more(cells[0].group(), cells[1].group())
-
-fn plus(tally: Tally) -> Term { Term { sign: 1, tally } }
-fn minus(tally: Tally) -> Term { Term { sign: -1, tally } }
 
 fn said(first: [Term], second: [Term] = [], b: Count? = none, a: Count? = none) -> List<Text> {
   tallies = (first + second).map(term => term.tally)

@@ -1,21 +1,20 @@
+import ./helpers { cells, shape, yellow }
 import ./table { Group }
 
-const shape = Shape { species: 2, perches: 2, days: 2 }
 const answer: List<Count> = [2, 1, 0, 4, 3, 1, 5, 1]
-const yellow = Tally.total(Group { species: :yellow, day: :monday }, 3)
 
 fn single_counts() -> List<Tally> {
-  List.filled_by(8, i => Tally.total(shape.cells()[i].group(), answer[i]))
+  List.filled_by(8, i => Tally.total(cells[i].group(), answer[i]))
 }
 
 test "a tally is withheld only while the rest determine the table" {
   singles = single_counts()
-  var puzzle = Puzzle.of(shape, singles + [yellow], answer, 2) else panic("it was refused")
+  var puzzle = Puzzle.of(shape, singles + [yellow(3)], answer, 2) else panic("it was refused")
   puzzle.withhold(singles[0])
-  expect puzzle.tallies == singles[1..] + [yellow]
+  expect puzzle.tallies == singles[1..] + [yellow(3)]
   puzzle.withhold(singles[1])
-  puzzle.withhold(yellow)
-  expect puzzle.tallies == singles[1..] + [yellow]
+  puzzle.withhold(yellow(3))
+  expect puzzle.tallies == singles[1..] + [yellow(3)]
 }
 
 test "there's no puzzle with a false tally, or too few" {
@@ -26,7 +25,7 @@ test "there's no puzzle with a false tally, or too few" {
 }
 
 test "there's no puzzle with a true tally that the player couldn't be shown" {
-  expect Puzzle.of(shape, single_counts() + [yellow], answer, 2) is not none
+  expect Puzzle.of(shape, single_counts() + [yellow(3)], answer, 2) is not none
   tally = each(
     Tally.total(Group { species: :blackpoll }, 0),
     Tally.more(Group { day: :monday }, Group { day: :wednesday }),
@@ -37,6 +36,6 @@ test "there's no puzzle with a true tally that the player couldn't be shown" {
     ),
   )
 
-  expect tally.standing(shape.cells(), answer.map(count => some(count))) == :met
+  expect tally.standing(cells, answer.map(count => some(count))) == :met
   expect Puzzle.of(shape, single_counts() + [tally], answer, 2) is none
 }

@@ -1,12 +1,10 @@
+import ./helpers { minus, plus }
 import ./table { Day, Perch }
 
 const monday = Tally.total(Group { day: :monday }, 9)
 const rigging = Tally.total(Group { perch: :rigging }, 4)
 const earlier = Tally.more(Group { day: :monday }, Group { day: :tuesday })
 const aloft = Tally.more(Group { perch: :rigging }, Group { perch: :cargo })
-
-fn plus(tally: Tally) -> Term { Term { sign: 1, tally } }
-fn minus(tally: Tally) -> Term { Term { sign: -1, tally } }
 
 fn filled_with(terms: [Term]) -> Slate {
   var slate = Slate {}

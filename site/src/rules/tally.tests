@@ -1,6 +1,5 @@
-import ./table { Shape }
+import ./helpers { cells }
 
-const cells = Shape { species: 2, perches: 2, days: 2 }.cells()
 const yellow = Group { species: :yellow, day: :monday }
 const redstart = Group { species: :redstart, day: :monday }
 
