@@ -16,7 +16,7 @@ pub var last_grouping = Grouping.day
 var selected: Group? = none
 
 // The comparison that's been pressed, which Add and Subtract take in place of the selected spot.
-pub var pinned: Tally? = none
+pub var pressed: Tally? = none
 
 // How many times the player has picked a spot or a comparison, even the same one again.
 pub var picks = 0
@@ -28,9 +28,9 @@ pub live group = if @selected is some(selected) and game.puzzle.shape.has(select
 }
 
 // What the player is looking at. A message about it goes once it changes.
-pub data Scene { voyage: Voyage, sheet: Sheet, spot: Group, pinned: Tally? }
+pub data Scene { voyage: Voyage, sheet: Sheet, spot: Group, pressed: Tally? }
 
-pub live scene = Scene { voyage: game.voyage, sheet: game.sheet, spot: @group, pinned: @pinned }
+pub live scene = Scene { voyage: game.voyage, sheet: game.sheet, spot: @group, pressed: @pressed }
 
 fn first_blank() -> Group {
   groups = game.puzzle.cells.map(cell => cell.group())
@@ -40,7 +40,7 @@ fn first_blank() -> Group {
 task start_afresh {
   restart on game.voyage
 
-  (@selected, @pinned) = (none, none)
+  (@selected, @pressed) = (none, none)
   @last_grouping = @grouping
   bring_focus()
 }
@@ -63,10 +63,12 @@ fn bring_focus() {
   if Window.find(".spot", "id").any(((_, has_focus)) => has_focus) { focus() }
 }
 
-pub fn toggle_pin(tally: Tally) { pick(if @pinned == tally { none } else { tally }) }
+pub fn toggle_pressed(tally: Tally) {
+  pick(if @pressed == tally { none } else { tally })
+}
 
 fn pick(comparison: Tally?) {
-  @pinned = comparison
+  @pressed = comparison
   @picks += 1
 }
 

@@ -97,10 +97,10 @@ test "the message stays through a regrouping, and goes for good once the player 
   (tab, other) = (open_tab("/"), open_tab("/"))
   for key in ["f", "g", "n"] { tab.press(key) }
   expect said(tab) == "Filled 2 boxes."
-  remark = "More yellow warblers than redstarts in the rigging over all days"
+  comparison = "More yellow warblers than redstarts in the rigging over all days"
   match each("spot", "comparison", "note", "voyage", "other tab") {
     "spot" => for name in [second, first] { pick(tab, name) }
-    "comparison" => for _ in 0..2 { pick(tab, remark) }
+    "comparison" => for _ in 0..2 { pick(tab, comparison) }
     "note" => for key in ["5", "control+z"] { tab.press(key) }
     "voyage" => for label in ["Coast", "Harbor"] { tab.click(label) }
     else => for key in ["5", "control+z"] { other.press(key) }

@@ -71,7 +71,7 @@ test "a browser's own shortcut isn't taken for a count" {
   expect grid(tab, 1)[0] == ". . 4 ."
 }
 
-test "no way of regrouping changes what's saved, in ink or in pencil, whatever is selected" {
+test "no way of regrouping changes what's saved, with Notes on or off, whatever is selected" {
   set_time_limit(120s)
   (entered, noted) = ("Redstarts on the cargo on Monday", "Redstarts on the crane on Monday")
   jotted = "Birds on the crane on Monday"

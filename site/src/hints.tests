@@ -6,7 +6,7 @@ with test_tabs
 const first = "Yellow warblers in the rigging on Monday"
 const second = "Redstarts on the cargo on Monday"
 
-test "a hint names its tallies, then shows its working, and then enters the count in ink" {
+test "a hint names its tallies, then shows its working, and then enters the count, even with Notes on" {
   tab = open_tab("/")
   tab.click("Notes")
   tab.click("Hint")

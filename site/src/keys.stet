@@ -10,10 +10,10 @@ import ./rules/tally { Count }
 import ./start_over
 import ./sums
 
-pub type Action = pencil | erase | fill | regroup | add | subtract | hint | close_hint | undo | redo
+pub type Action = notes | erase | fill | regroup | add | subtract | hint | close_hint | undo | redo
 
 pub const commands: List<Command<Action>> = [
-  Command { id: :pencil, label: "Switch between ink and pencil notes", keys: "n" },
+  Command { id: :notes, label: "Switch between ink and pencil notes", keys: "n" },
   Command { id: :erase, label: "Erase", keys: "backspace" },
   Command { id: :fill, label: "Fill in the last blanks", keys: "f" },
   Command { id: :regroup, label: "Regroup the grids", keys: "g" },
@@ -57,7 +57,7 @@ pub fn is_arrow(event: KeyEvent) -> Bool { event.key.starts_with("Arrow") }
 
 fn run(chosen: Action) {
   match chosen {
-    :pencil => moves.toggle_pencil()
+    :notes => moves.toggle_notes()
     :erase => moves.erase(cursor.group)
     :fill => filling.press()
     :regroup => next_grouping()

@@ -22,7 +22,7 @@ pub fn point_at(tally: Tally?) { @pointed = tally }
 // side.
 pub fn light_on(spot: Group) -> Int {
   cell = spot.cell() else return 0
-  if (if @pointed is none { cursor.pinned } else { @pointed }) is some(tally) {
+  if (if @pointed is none { cursor.pressed } else { @pointed }) is some(tally) {
     return Term { sign: 1, tally }.weight(cell)
   }
 

@@ -17,14 +17,14 @@ import ./rules/table { Cell, Group }
 import ./rules/tally { Count }
 import ./rules/working { Sign, Term }
 
-// Whether a digit is written as a note, in place of an entry.
-pub var is_pencil = false
+// Whether Notes is on, so that a digit is written as a note, in place of an entry.
+pub var is_noting = false
 
 // The figure that's being typed on the selected total. The next digit joins it, unless the player
 // has picked anything or the sheet has changed.
 live typed = lasting<Jotting, (Int, Int)>((cursor.picks, game.revision))
 
-pub fn toggle_pencil() { @is_pencil = not @is_pencil }
+pub fn toggle_notes() { @is_noting = not @is_noting }
 
 // The crew's tallies can't be written over, and nor can a finished table.
 pub fn can_write(group: Group) -> Bool {
@@ -34,7 +34,7 @@ pub fn can_write(group: Group) -> Bool {
 pub fn write(group: Group, digit: Count) {
   if not can_write(group) { return }
   cell = group.cell() else return jot(group, digit)
-  play(if @is_pencil { :note(cell, digit) } else { :enter(cell, digit) })
+  play(if @is_noting { :note(cell, digit) } else { :enter(cell, digit) })
 }
 
 fn jot(group: Group, digit: Count) {
@@ -67,7 +67,7 @@ pub fn fill_last_blanks() -> Int? {
 // that can't go in.
 pub fn put_on_slate(side: Side, sign: Sign) {
   game.if_unfinished(() => {
-    term = Term { sign, tally: cursor.pinned else total_at(cursor.group, game.puzzle.tallies) }
+    term = Term { sign, tally: cursor.pressed else total_at(cursor.group, game.puzzle.tallies) }
     if refusal_of(term, game.sheet.slate.sum(side)) is some(refusal) { fail refusal }
     take_step(:on_slate(:put(side, term)))
   })

@@ -35,7 +35,7 @@ const totals: List<Text> = [
 type Move =
   | digit
   | erase
-  | pencil
+  | notes
   | regroup
   | undo
   | redo
@@ -68,7 +68,7 @@ data Paper {
 data Model {
   sheets: List<Paper> = List.filled(voyages.size, Paper {}),
   voyage: Int = 0,
-  is_pencil: Bool = false,
+  is_noting: Bool = false,
   // The spot of the last move, if that was a digit.
   typed_on: Int? = none,
   earlier: List<Paper> = [],
@@ -90,7 +90,7 @@ fn Model.write(edit self, spot: Int, digit: Int, follows_digit: Bool) {
     } else {
       digit
     }
-  } else if not @is_pencil {
+  } else if not @is_noting {
     sheet.spots[spot].figure = digit
   } else {
     others = noted.filter(note => note != digit)
@@ -189,9 +189,9 @@ fn make_move(tab: BrowserTab, edit model: Model, edit rng: random.Rng) {
       if rng.chance(0.5) { tab.press("backspace") } else { tab.click("Erase") }
       model.erase(spot)
     }
-    :pencil => {
+    :notes => {
       if rng.chance(0.5) { tab.press("n") } else { tab.click("Notes") }
-      model.is_pencil = not model.is_pencil
+      model.is_noting = not model.is_noting
     }
     :regroup => if rng.chance(0.5) { tab.press("g") } else { tab.click("By perch") }
     :undo => {
@@ -213,7 +213,7 @@ fn make_move(tab: BrowserTab, edit model: Model, edit rng: random.Rng) {
     :sail => {
       voyage = (model.voyage + 1 + rng.below(2)) % voyages.size
       sail(tab, voyage)
-      model = Model { sheets: model.sheets, voyage, is_pencil: model.is_pencil }
+      model = Model { sheets: model.sheets, voyage, is_noting: model.is_noting }
     }
     :reload => {
       tab.reload()

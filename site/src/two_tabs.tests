@@ -20,7 +20,7 @@ test "a count that's typed in a tab that's behind joins those from the other tab
   expect grid(tab, 1) == ["3 . 4 .", "4 2 3 9", "7 . 7 ."]
 }
 
-fn pencil(tab: BrowserTab, name: Str, digits: Str) {
+fn write_notes(tab: BrowserTab, name: Str, digits: Str) {
   tab.press("n")
   fill(tab, name, digits)
   tab.press("n")
@@ -39,7 +39,7 @@ fn fall_behind() -> (BrowserTab, BrowserTab) {
   ahead.click("Redstarts on the cargo on Tuesday")
   ahead.click("Erase")
   fill(ahead, "Yellow warblers on the cargo on Tuesday", "2")
-  pencil(ahead, third, "35")
+  write_notes(ahead, third, "35")
   fill(ahead, missing, "1")
   behind.store(:local, "warblers", saved(ahead), is_heard: false)
   (behind, ahead)
@@ -58,7 +58,7 @@ test "whatever is written in a tab that's behind, it's as if that tab had been u
   for tab in [behind, ahead] {
     match writing {
       :entry => fill(tab, first, "6")
-      :note => pencil(tab, third, "4")
+      :note => write_notes(tab, third, "4")
       :jotting => fill(tab, missing, "2")
       :erasure => {
         tab.click(second)

@@ -9,7 +9,7 @@ pub spec fn is_photographed(puzzle: Puzzle, cell: Cell) -> Bool {
   any tally in puzzle.tallies { tally is :total(group, _) and group == cell.group() }
 }
 
-// A count is settled once it's entered in ink, or if it was photographed. Notes don't count.
+// A count is settled once it's entered, or if it was photographed. Notes don't count.
 pub fn settled_count(puzzle: Puzzle, sheet: Sheet, cell: Cell) -> Count? {
   // A photograph gives the true count, whatever the sheet says. Any other count is just what was
   // entered, right or wrong, so it gives nothing away.

@@ -65,7 +65,8 @@ pub fn Puzzle.of(shape: Shape, tallies: [Tally], answer: [Count], reach: Int) ->
   Puzzle { shape, cells, tallies, answer, reach, steps }
 }
 
-// Withholds a tally, unless the rest can't be shown to determine the table without it.
+// Withholds a tally, unless the rest can't be shown to determine the table without it. A total
+// that's been withheld is called missing from then on.
 pub fn Puzzle.withhold(edit self, tally: Tally) {
   claim @shape == old @shape and @cells == old @cells and @answer == old @answer
   claim @tallies == old @tallies or @tallies == (old @tallies).filter(other => other != tally)
@@ -76,7 +77,7 @@ pub fn Puzzle.withhold(edit self, tally: Tally) {
   }
 }
 
-// Returns none if the group's total is withheld.
+// Returns none if the group's total is missing.
 pub fn Puzzle.total_of(self, group: Group) -> Total? {
   claim every birds: Total { (result == birds) == @tallies.has(:total(group, birds)) }
 

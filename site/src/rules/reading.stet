@@ -9,12 +9,12 @@ pub type Reading =
   | count(Count?)
   | photograph(Total)
   | total(birds: Total, so_far: Subtotal, standing: Standing)
-  | withheld(so_far: Subtotal)
+  | missing(so_far: Subtotal)
 
 pub fn read_spot(puzzle: Puzzle, known: [Count?], group: Group) -> Reading {
   require known.size == puzzle.cells.size
 
-  // It shows the crew's total just when the puzzle has one, and never one that was withheld.
+  // It shows the crew's total just when the puzzle has one, and never one that's missing.
   claim every birds: Total {
     (crews_figure(result) == birds) == puzzle.tallies.has(:total(group, birds))
   }
@@ -41,19 +41,19 @@ pub fn read_spot(puzzle: Puzzle, known: [Count?], group: Group) -> Reading {
     (some(birds), none) =>
       :total(birds, so_far, Tally.total(group, birds).standing(puzzle.cells, known))
     (none, some(_)) => :count(if so_far.blanks == 0 { Count.of(so_far.birds) } else { none })
-    (none, none) => :withheld(so_far)
+    (none, none) => :missing(so_far)
   }
 }
 
 pub spec fn crews_figure(reading: Reading) -> Total? {
   match reading {
     :photograph(birds) | :total(birds, _, _) => birds
-    :count(_) | :withheld(_) => none
+    :count(_) | :missing(_) => none
   }
 }
 
 // The comparisons, with each sailor's together.
-pub fn remarks_on(puzzle: Puzzle) -> List<Tally> {
+pub fn comparisons_in(puzzle: Puzzle) -> List<Tally> {
   claim every tally: Tally {
     result.has(tally) == (tally is :more(..) and puzzle.tallies.has(tally))
   }
@@ -61,7 +61,7 @@ pub fn remarks_on(puzzle: Puzzle) -> List<Tally> {
   puzzle.tallies.filter(tally => tally is :more(..)).sorted_by(tally => Int(crew.author_of(tally)))
 }
 
-// The player has only the grids and the remarks to go by. However the table is grouped, and
+// The player has only the grids and the comparisons to go by. However the table is grouped, and
 // whatever has been entered, a table that matches those is the answer.
 pub proof fn what_is_shown_has_one_answer(
   puzzle: Puzzle,
@@ -71,7 +71,7 @@ pub proof fn what_is_shown_has_one_answer(
 ) {
   require known.size == puzzle.cells.size and counts.size == puzzle.cells.size
   require every count in counts { count >= 0 }
-  require every tally in remarks_on(puzzle) { is_true(tally, puzzle.cells, counts) }
+  require every tally in comparisons_in(puzzle) { is_true(tally, puzzle.cells, counts) }
   require every at: Position {
     if at.is_within(grouping.last(puzzle.shape)) {
       spec group = grouping.group_at(puzzle.shape, at)
@@ -94,9 +94,9 @@ pub fn Reading.sentence(self, group: Group) -> Text {
     :count(some(count)) => "You've entered {count}."
     :photograph(birds) => "The radio officer's photograph shows {birds}."
     :total(birds, so_far, standing) => "The {crew.counter_of(group).title.lower_ascii()} counted {birds}. {verdict(birds, so_far, standing)}"
-    :withheld(so_far) if so_far.blanks == 0 =>
+    :missing(so_far) if so_far.blanks == 0 =>
       "This total is missing. Your counts come to {so_far.birds}."
-    :withheld(_) => "This total is missing. You can jot your own figure here."
+    :missing(_) => "This total is missing. You can jot your own figure here."
   }
 }
 

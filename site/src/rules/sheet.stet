@@ -5,7 +5,7 @@ import ./slate { Slate, SlateChange }
 import ./table { Cell, Group }
 import ./tally { Count }
 
-// A working figure, in the place of a total that was withheld.
+// A working figure, in the place of a missing total.
 pub type Jotting = Int where 0 <= it <= 199
 
 pub type Sheet {

@@ -24,7 +24,7 @@ test "a total that's used up leaves zero, with no floor" {
   expect step.settles(tallies, cells, [2, none, none, none, none, none, none, none]) == 0
 }
 
-test "a step can't use a withheld tally, or take a comparison for an exact difference" {
+test "a step can't use a missing tally, or take a comparison for an exact difference" {
   known: List<Count?> = [none, 1, none, none, none, none, none, none]
   by_total = Step { target: 0, ceiling: [plus(yellow(3))], floor: [minus(yellow(3))] }
   expect by_total.settles(tallies, cells, known) == 2

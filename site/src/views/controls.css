@@ -8,7 +8,7 @@
 .keypad button { flex: 1 1 auto; min-width: 0; height: 2.5rem; padding: 0 0.5rem; border: 1px solid var(--edge); background: var(--tile-color); touch-action: manipulation }
 .keypad button:enabled:hover { background: var(--lit) }
 .keypad .digit { min-width: 1.9rem; color: var(--ink); font-size: 1.1rem; font-weight: 700 }
-.pencil .digit { border-style: dashed; color: var(--muted-foreground); font-size: 0.9rem; font-style: italic; font-weight: 400 }
+.noting .digit { border-style: dashed; color: var(--muted-foreground); font-size: 0.9rem; font-style: italic; font-weight: 400 }
 .keypad button[aria-pressed=true], .keypad button[aria-pressed=true]:enabled:hover { background: var(--primary); color: var(--primary-foreground) }
 
 /* Fill's message has a place of its own, so that it neither covers the grids nor moves the keys. */

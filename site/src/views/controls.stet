@@ -80,7 +80,7 @@ pub view Tool(label: Str, icon: icons.Drawing, ...button) {
 pub view Keypad() {
   live is_locked = not moves.can_write(cursor.group)
 
-  <div class="keypad" class.pencil={moves.is_pencil} role="group" aria-label="Keypad">
+  <div class="keypad" class.noting={moves.is_noting} role="group" aria-label="Keypad">
     for digit in 0..=9 {
       <button class="digit" disabled={@is_locked} on.click={moves.write(cursor.group, digit)}>
         "{digit}"
@@ -97,8 +97,8 @@ pub view Keypad() {
     <button
       aria-label="Notes"
       data-tip="Pencil in the counts that might fit"
-      aria-pressed={moves.is_pencil}
-      on.click={moves.toggle_pencil()}
+      aria-pressed={moves.is_noting}
+      on.click={moves.toggle_notes()}
     >
       <Icon name={icons.pencil}/><span>"Notes"</span>
     </button>

@@ -52,7 +52,7 @@ test "whatever is refused as a voyage's number gets the same advice, until one i
   expect tab.count(css(".toast")) == 0 and voyage_of(tab) == "Harbor 12"
 }
 
-test "a smaller table doesn't leave the cursor or a pinned remark behind" {
+test "a smaller table doesn't leave the cursor or a pressed comparison behind" {
   tab = open_tab("/")
   tab.click("Gale")
   tab.click("Blackpolls on the crane on Wednesday")

@@ -1,23 +1,24 @@
-// The tallies that have no number, and so no spot on the grids.
+// The comparisons have no number, and so no spot on the grids. Each is listed here as a remark,
+// which is the button that has its sentence.
 import icons { Icon }
 import ../cursor
 import ../game
 import ../hints
 import ../lights
 import ../rules/crew
-import ../rules/reading { remarks_on }
+import ../rules/reading { comparisons_in }
 import ../rules/tally { Tally }
 import ../rules/working { Term }
 import ./footprint { Footprint }
 import ./labels { SailorIcon }
 
 pub view Remarks() {
-  live remarks = remarks_on(game.puzzle)
+  live comparisons = comparisons_in(game.puzzle)
 
   <section class="panel remarks" aria-labelledby="remarks-title">
     <h2 id="remarks-title">"Overheard in the mess"</h2>
     <ul>
-      for tally in @remarks key tally { <li><Remark tally={tally}/></li> }
+      for tally in @comparisons key tally { <li><Remark tally={tally}/></li> }
     </ul>
   </section>
 }
@@ -32,8 +33,8 @@ view Remark(tally: Tally) {
     class.related={cursor.group.cell() is some(cell) and @term.weight(cell) != 0}
     class.cited={hints.tallies.has(tally)}
     data-standing={@standing.name}
-    aria-pressed={cursor.pinned == tally}
-    on.click={cursor.toggle_pin(tally)}
+    aria-pressed={cursor.pressed == tally}
+    on.click={cursor.toggle_pressed(tally)}
     on.pointerenter={lights.point_at(tally)}
     on.pointerleave={lights.point_at(none)}
   >

@@ -3,7 +3,7 @@ import ../helpers { fill }
 
 with test_tabs
 
-test "a comparison lights its two sides, while it's pointed at or pinned" {
+test "a comparison lights its two sides, while it's pointed at or pressed" {
   tab = open_tab("/")
   expect tab.texts(css(".remark .words"))
     == ["More yellow warblers than redstarts in the rigging over all days."]

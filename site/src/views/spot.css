@@ -1,4 +1,4 @@
-/* With no other class, a spot is a total that was withheld. */
+/* With no other class, a spot is a missing total. */
 .spot {
   container-type: inline-size;
   position: relative;

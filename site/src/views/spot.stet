@@ -50,7 +50,7 @@ pub view Spot(group: Group) {
         <Tallied group={group} birds={birds}/>
         <Remainder birds={birds} so_far={so_far} standing={standing}/>
       }
-      :withheld(so_far) => if game.sheet.jottings.get(group) is some(figure) {
+      :missing(so_far) => if game.sheet.jottings.get(group) is some(figure) {
         <span class="figure jotting">"{figure}"</span>
       } else if so_far.blanks == 0 {
         <span class="figure added-up">"{so_far.birds}"</span>
