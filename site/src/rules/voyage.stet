@@ -7,9 +7,9 @@ import ./puzzle { Puzzle }
 import ./table { Cell, Group, Shape }
 import ./tally { Count, Tally, are_comparable }
 
-// `reach` is the most tallies that one step may need, and `close_calls` is how many comparisons
-// with a lead of 1 the crew make before any are withheld.
-pub table Route | label: Str | shape: Shape                              | reach: Int | close_calls: Size {
+// `reach` is the most tallies that one step may need, and `remarks` is how many close calls the
+// crew make before any are withheld.
+pub table Route | label: Str | shape: Shape                              | reach: Int | remarks: Size {
   harbor        | "Harbor"   | Shape { species: 2, perches: 3, days: 2 } | 2          | 4
   coast         | "Coast"    | Shape { species: 3, perches: 3, days: 2 } | 2          | 8
   open_sea      | "Open sea" | Shape { species: 3, perches: 3, days: 3 } | 3          | 12
@@ -74,7 +74,7 @@ fn draw_puzzle(route: Route, edit rng: random.Rng) -> Puzzle {
 
   // Single counts give the most away, so they're the first to be withheld.
   totals.sort_by(((group, _)) => group.cell() is none)
-  close_calls = rng.sample(comparisons(totals, 1, 1), route.close_calls)
+  close_calls = rng.sample(comparisons(totals, 1, 1), route.remarks)
   optional = totals.map(((group, birds)) => Tally.total(group, birds)) + close_calls
 
   // One wider lead always stays, so that nobody can take "more" to mean "one more".
