@@ -1,4 +1,5 @@
 @import "stet/look";
+@import "./desk.css";
 
 @palette { color: #17607f; gray: warm }
 
@@ -42,41 +43,11 @@ main [role=tabpanel] { margin: 0; padding: 0 }
 /* A toast lies over the ship, since at the foot of the window it would cover the keypad. */
 .toasts { --toasts-inset: 6.75rem 0.5rem auto auto }
 
-/* The keypad stays in reach while a small screen scrolls through the grids. Past those it slides
-   off the top, and leaves the slate's bar there for the comparisons. */
-.desk {
-  position: sticky;
-  top: -3.1rem;
-  bottom: 0;
-  z-index: 1;
-  display: flex;
-  flex-wrap: wrap;
-  align-items: center;
-  justify-content: center;
-  gap: 0.3rem 1rem;
-  padding: 0.3rem 0;
-  background: var(--desk);
-}
-
 .panels { display: grid; grid-template-columns: repeat(auto-fit, minmax(min(100%, 28rem), 1fr)); align-items: start; gap: 0.75rem }
 .panel { padding: 0.75rem 1rem; border: 1px solid var(--rule); border-radius: 12px; background: var(--paper) }
 .panel h2 { margin: 0 0 0.35rem; font: 600 1.15rem var(--font-heading) }
 
-.panels :is(.panel, button, summary) { scroll-margin-top: 8rem }
 .remarks { grid-row: span 2 }
-
-@container (width < 62rem) { .desk { top: -5.8rem } }
-@container (width < 38rem) { .desk { top: -8.2rem } }
-
-/* On a phone, the slate's bar may have a row for an offer. */
-@media (width < 46rem) { .panels :is(.panel, button, summary) { scroll-margin-top: 10rem } }
-
-/* A window that's too short for the largest grid and the keypad together lets the keypad and the
-   slate's bar scroll away. They're taller in a narrower window. */
-@media (height < 29rem), ((width < 64rem) and (height < 34rem)), ((width < 46rem) and (height < 39rem)) {
-  .desk { position: static }
-  main .board .spot, .panels :is(.panel, button, summary) { scroll-margin: 0.5rem }
-}
 
 /* With the grids in one row, everything under the ship fits the window and each panel scrolls by
    itself, so that any of them can be read with the grids in view. */
@@ -84,7 +55,6 @@ main [role=tabpanel] { margin: 0; padding: 0 }
   main { grid-template-rows: auto auto auto minmax(0, 1fr); gap: 0.4rem; max-height: 100dvh; padding-block: 0.4rem }
   .panels { grid-template: minmax(0, 1fr) / 9fr 11fr 10fr }
   .panels .panel { grid-row: auto; max-height: 100%; overflow-y: auto }
-  .panels :is(.panel, button, summary) { scroll-margin-top: 0.5rem }
 }
 
 @media (prefers-reduced-motion: reduce) {

@@ -5,7 +5,7 @@
 
 /* The keys narrow a little before they take a row of their own. */
 .keypad { display: flex; flex: 1 1 36rem; gap: 0.25rem; max-width: 43rem }
-.keypad button { flex: 1 1 auto; min-width: 0; height: 2.5rem; padding: 0 0.5rem; border: 1px solid var(--edge); background: var(--tile-color); touch-action: manipulation }
+.keypad button { flex: 1 1 auto; min-width: 0; height: var(--key-height); padding: 0 0.5rem; border: 1px solid var(--edge); background: var(--tile-color); touch-action: manipulation }
 .keypad button:enabled:hover { background: var(--lit) }
 .keypad .digit { min-width: 1.9rem; color: var(--ink); font-size: 1.1rem; font-weight: 700 }
 .noting .digit { border-style: dashed; color: var(--muted-foreground); font-size: 0.9rem; font-style: italic; font-weight: 400 }
@@ -14,6 +14,7 @@
 /* Fill's message has a place of its own, so that it neither covers the grids nor moves the keys. */
 .filled { flex: none; align-self: center; width: 4rem; margin: 0; font-size: 0.78rem; font-weight: 600; line-height: 1.15; text-align: center }
 
+/* Two rows of keys make the desk taller, which desk.css allows for at the same width. */
 @container (width < 38rem) {
   .toolbar { gap: 0.25rem 0 }
   .toolbar :global([role=tablist]) { gap: 0.7rem }

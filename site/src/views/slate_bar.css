@@ -24,7 +24,8 @@ b { color: var(--slate) }
 .sign:enabled:hover { background: var(--lit) }
 
 /* A phone only has room for the foot of the sum that's being filled. The first offer goes
-   beside a short one, so that it takes little from the grids. */
+   beside a short one, so that it takes little from the grids. The bar is still taller, which desk.css
+   allows for at the same width. */
 @media (width < 46rem) {
   .slate-bar { grid-template-columns: auto 1fr 1fr; padding: 0.25rem; text-align: center }
   .outcome { display: flex; flex-wrap: wrap; grid-column: 1 / -1; align-items: center; gap: 0 0.6rem; padding-bottom: 0.2rem }

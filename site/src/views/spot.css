@@ -11,7 +11,6 @@
   border: 1px solid transparent;
   border-radius: 7px;
   background: color-mix(in srgb, var(--rule) 28%, transparent);
-  scroll-margin-bottom: 9rem;
   cursor: pointer;
   transition: background-color 0.15s, box-shadow 0.15s;
 }
@@ -41,11 +40,6 @@
 .fewer { border-radius: 1rem; background: var(--fewer) }
 .cited { box-shadow: 0 0 0 2.5px var(--hint) }
 .selected, .selected:focus-visible { outline: 2.5px solid var(--ring); outline-offset: 0 }
-
-/* The keypad and the slate's bar are taller here. */
-@media (width < 64rem) { .spot { scroll-margin-bottom: 15rem } }
-@media (width < 46rem) { .spot { scroll-margin-bottom: 17rem } }
-@media (width < 46rem) and (pointer: coarse) { .spot { scroll-margin-bottom: 20rem } }
 
 @container (width < 2.6rem) {
   .figure { font-size: 0.92rem }
