@@ -1,10 +1,10 @@
 // A save that can't be read is announced.
-import test_tabs { BrowserTab, css, open_tab, role, wait }
-import ./helpers { fill, voyage_of }
+import test_tabs { BrowserTab, css, open_tab, wait }
+import ./helpers/names { first_box }
+import ./helpers/playing { entries, type_in, voyage_of }
 
 with test_tabs
 
-const first = "Yellow warblers in the rigging on Monday"
 const notice = "Your saved voyages couldn't be read, so they have started afresh."
 
 // The notice comes a moment after the page.
@@ -15,7 +15,7 @@ fn reload(tab: BrowserTab) {
 
 fn reload_with(text: Str) -> BrowserTab {
   tab = open_tab("/")
-  fill(tab, first, "5")
+  type_in(tab, first_box, "5")
   tab.store(:local, "warblers", text)
   reload(tab)
   tab
@@ -29,7 +29,7 @@ test "the notice outlasts writing but not a reload, and the damaged text is kept
   wait(1h)
   expect tab.is_visible(notice) and tab.stored(:local, "warblers.unread") == damaged
   reload(tab)
-  expect tab.texts(css(".entry")) == ["3"] and not tab.is_visible(notice)
+  expect entries(tab) == ["3"] and not tab.is_visible(notice)
 }
 
 test "it's announced, and stays through other voyages and other tabs' saves until it's dismissed" {
@@ -41,7 +41,7 @@ test "it's announced, and stays through other voyages and other tabs' saves unti
   expect tab.is_visible(notice)
   tab.click("Dismiss")
   tab.press("3")
-  expect not tab.is_visible(notice) and tab.texts(css(".entry")) == ["3"]
+  expect not tab.is_visible(notice) and entries(tab) == ["3"]
 }
 
 test "it comes after its live region, even if the player writes first" {
@@ -57,13 +57,13 @@ test "there's no notice on a first visit, or in a tab that still has its voyages
   tab = open_tab("/")
   wait(1s)
   expect not tab.is_visible(notice)
-  fill(tab, first, "3")
+  type_in(tab, first_box, "3")
   tab.store(:local, "warblers", "gull", is_heard: each(true, false))
-  fill(tab, "Redstarts on the cargo on Monday", "2")
+  type_in(tab, "Redstarts on the cargo on Monday", "2")
   wait(1s)
   expect not tab.is_visible(notice) and tab.stored(:local, "warblers.unread") == "gull"
   reload(tab)
-  expect not tab.is_visible(notice) and tab.texts(css(".entry")) == ["3", "2"]
+  expect not tab.is_visible(notice) and entries(tab) == ["3", "2"]
 }
 
 test "the notice is in the window, and covers no control" {

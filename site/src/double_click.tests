@@ -1,6 +1,7 @@
 // A double click or tap is one press, on a hint's buttons and on the slate's.
 import test_tabs { BrowserTab, css, open_tab, wait }
-import ./helpers { Screen, add, feet, fill, open_on }
+import ./helpers/names { first_box }
+import ./helpers/playing { Screen, add, entries, feet, open_on, type_in }
 
 with test_tabs
 
@@ -33,7 +34,7 @@ test "a double click or tap on Show the working doesn't enter the count" {
   expect tab.texts(css(".hint .foot :is(.words, .amount)")) == ["A is", "3"]
   wait(1s)
   tab.click("Enter 3")
-  expect tab.texts(css(".entry")) == ["3"]
+  expect entries(tab) == ["3"]
 }
 
 test "a double click on Hint doesn't show the working, but two quick presses of H do" {
@@ -107,10 +108,10 @@ test "a double click on a phone's offer doesn't also take the offer that comes n
   add(tab, "Ceruleans aboard on Wednesday")
   tab.click("Second sum")
   add(tab, "Ceruleans aboard on Tuesday")
-  fill(tab, "Ceruleans in the rigging on Wednesday", "5")
+  type_in(tab, "Ceruleans in the rigging on Wednesday", "5")
   tab.double_click(css(".slate-bar button", text: "Enter 3"))
   expect tab.texts(css("[aria-label='Ceruleans on the cargo on Tuesday'] .entry")) == ["3"]
-  expect tab.texts(css(".entry")) == ["3", "5"]
+  expect entries(tab) == ["3", "5"]
   expect tab.texts(css(".slate-bar .offer > *"))
     == ["Ceruleans on the cargo on Wednesday", "Enter 0"]
 }
@@ -118,7 +119,7 @@ test "a double click on a phone's offer doesn't also take the offer that comes n
 test "a double click removes one line, and leaves nothing lit" {
   tab = open_tab("/")
   for _ in 0..3 { add(tab, "Birds in the rigging on Monday") }
-  tab.click("Yellow warblers in the rigging on Monday")
+  tab.click(first_box)
   tab.double_click("Remove line 1")
   expect feet(tab) == ["2a is 6"]
   wait(1s)

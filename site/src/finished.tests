@@ -1,10 +1,9 @@
 // A finished table stays finished, even in a tab that hasn't heard that it is.
 import test_tabs { BrowserTab, css, open_tab, role }
-import ./helpers { clear_sheet, fill, finish_by_hints, grid }
+import ./helpers/names { first_box, missing_total, second_box }
+import ./helpers/playing { clear_sheet, finish_by_hints, grid, type_in }
 
 with test_tabs
-
-const first = "Yellow warblers in the rigging on Monday"
 
 fn press_keys(tab: BrowserTab, keys: [Str]) {
   for key in keys { tab.press(key) }
@@ -22,13 +21,13 @@ fn finish_elsewhere(tab: BrowserTab) -> BrowserTab {
 test "a tab that hasn't heard that the table is finished can't write on it" {
   set_time_limit(120s)
   tab = open_tab("/")
-  fill(tab, first, "3")
+  type_in(tab, first_box, "3")
   other = finish_elsewhere(tab)
   each(
     tab.press("9"),
     tab.press("backspace"),
     press_keys(tab, ["n", "2"]),
-    fill(tab, "Birds on the crane on Monday", "9"),
+    type_in(tab, missing_total, "9"),
   )
   other.store(:local, "warblers", tab.stored(:local, "warblers"))
   for either in [tab, other] {
@@ -40,8 +39,6 @@ test "a tab that hasn't heard that the table is finished can't write on it" {
   }
 }
 
-const wrong = "Redstarts on the cargo on Monday"
-
 // The keys and then the buttons that are pressed, on a sheet with a wrong entry, a sum that offers
 // a wrong count, and a box selected that's blank. Some would change nothing on that sheet.
 const attempts: List<(List<Text>, List<Text>)> = [
@@ -52,10 +49,10 @@ const attempts: List<(List<Text>, List<Text>)> = [
   (["h"], []),
   (["control+z"], []),
   ([], ["0"]),
-  ([], [wrong, "1"]),
-  ([], [wrong, "Erase"]),
-  ([], ["Birds on the crane on Monday", "9"]),
-  ([], ["Birds on the crane on Monday", "Erase"]),
+  ([], [second_box, "1"]),
+  ([], [second_box, "Erase"]),
+  ([], [missing_total, "9"]),
+  ([], [missing_total, "Erase"]),
   ([], ["Enter 4"]),
   ([], ["Redstarts aboard on Monday", "Add"]),
   ([], ["Remove line 1"]),
@@ -71,8 +68,8 @@ fn expect_finished_as_it_was(tab: BrowserTab, other: BrowserTab) {
 test "whatever that tab tries, nothing is saved, and it shows the table finished" {
   set_time_limit(120s)
   tab = open_tab("/")
-  fill(tab, wrong, "1")
-  for label in ["Redstarts aboard on Monday", "Add", first] { tab.click(label) }
+  type_in(tab, second_box, "1")
+  for label in ["Redstarts aboard on Monday", "Add", first_box] { tab.click(label) }
   other = finish_elsewhere(tab)
   (keys, buttons) = each(attempts)
   for key in keys { tab.press(key) }
@@ -100,7 +97,7 @@ test "Start over reopens a finished table, and Undo brings it back locked" {
   expect tab.texts(css(".progress")) == ["2 of 12 counts settled"]
   tab.click("Undo")
   expect tab.texts(css(".progress")) == ["Every tally matches"]
-  fill(tab, first, "9")
+  type_in(tab, first_box, "9")
   expect grid(tab, 1)[0] == "3 4 4 11"
   tab.click("Redo")
   expect tab.texts(css(".progress")) == ["2 of 12 counts settled"]

@@ -1,9 +1,9 @@
 import test_tabs { css, open_tab }
-import ./helpers { clear_sheet, grid, notes, fill }
+import ./helpers/names { first_box }
+import ./helpers/playing { clear_sheet, grid, notes, type_in }
 
 with test_tabs
 
-const first = "Yellow warblers in the rigging on Monday"
 const photographed = "Yellow warblers on the crane on Monday"
 
 test "a count can be typed or tapped, replaced and erased" {
@@ -13,7 +13,7 @@ test "a count can be typed or tapped, replaced and erased" {
   tab.click("0")
   expect grid(tab, 1)[0] == "7 . 4 ." and grid(tab, 2)[1] == ". 0 . ."
   tab.click("Erase")
-  fill(tab, first, "3")
+  type_in(tab, first_box, "3")
   expect grid(tab, 1)[0] == "3 . 4 ." and grid(tab, 2)[1] == ". . . ."
   tab.press("delete")
   expect grid(tab, 1)[0] == ". . 4 ."
@@ -22,7 +22,7 @@ test "a count can be typed or tapped, replaced and erased" {
 test "the crew's tallies can't be written over" {
   tab = open_tab("/")
   for name in [photographed, "Redstarts aboard on Monday"] {
-    fill(tab, name, "1")
+    type_in(tab, name, "1")
     tab.press("backspace")
     expect tab.is_disabled("1")
   }
@@ -32,10 +32,10 @@ test "the crew's tallies can't be written over" {
 
 test "regrouping moves entries, notes and jottings with their birds, and changes none" {
   tab = open_tab("/")
-  fill(tab, "Redstarts on the cargo on Monday", "2")
-  fill(tab, "Birds in the rigging over all days", "10")
+  type_in(tab, "Redstarts on the cargo on Monday", "2")
+  type_in(tab, "Birds in the rigging over all days", "10")
   tab.click("Notes")
-  fill(tab, "Yellow warblers on the crane on Tuesday", "510")
+  type_in(tab, "Yellow warblers on the crane on Tuesday", "510")
   by_day = [grid(tab, 1), grid(tab, 2), grid(tab, 3)]
 
   tab.press("g")
@@ -52,7 +52,7 @@ test "regrouping moves entries, notes and jottings with their birds, and changes
 
 test "undo goes back one real change at a time, even past starting over" {
   tab = open_tab("/")
-  fill(tab, first, "133")
+  type_in(tab, first_box, "133")
   tab.click("By perch")
   tab.click("By day")
   clear_sheet(tab)
@@ -76,14 +76,14 @@ test "no way of regrouping changes what's saved, with Notes on or off, whatever 
   (entered, noted) = ("Redstarts on the cargo on Monday", "Redstarts on the crane on Monday")
   jotted = "Birds on the crane on Monday"
   tab = open_tab("/")
-  fill(tab, entered, "2")
-  fill(tab, jotted, "12")
+  type_in(tab, entered, "2")
+  type_in(tab, jotted, "12")
   tab.click("Notes")
-  fill(tab, noted, "35")
+  type_in(tab, noted, "35")
   if each(false, true) { tab.click("Notes") }
   saved = tab.stored(:local, "warblers") else panic("nothing was saved")
 
-  for spot in [entered, noted, jotted, first] {
+  for spot in [entered, noted, jotted, first_box] {
     tab.click(spot)
     for (way, title) in [("g", "Yellow"), ("g", "Rigging"), ("g", "Monday")] {
       tab.press(way)

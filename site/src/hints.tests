@@ -1,10 +1,8 @@
-import test_tabs { BrowserTab, css, open_tab, wait }
-import ./helpers { clear_sheet, fill, grid }
+import test_tabs { BrowserTab, css, open_tab }
+import ./helpers/names { first_box, second_box }
+import ./helpers/playing { clear_sheet, entries, grid, outlast_double_click, type_in }
 
 with test_tabs
-
-const first = "Yellow warblers in the rigging on Monday"
-const second = "Redstarts on the cargo on Monday"
 
 test "a hint names its tallies, then shows its working, and then enters the count, even with Notes on" {
   tab = open_tab("/")
@@ -12,27 +10,27 @@ test "a hint names its tallies, then shows its working, and then enters the coun
   tab.click("Hint")
   expect tab.texts(css(".hint li")) == ["Lookout: Birds in the rigging on Monday: 7."]
   expect tab.attribute(css(".spot.cited"), "aria-label") == "Birds in the rigging on Monday"
-  expect tab.texts(css("[aria-label='{first}'] .letter")) == ["A"]
+  expect tab.texts(css("[aria-label='{first_box}'] .letter")) == ["A"]
     and tab.count(css(".working")) == 0
 
   tab.click("Show the working")
   expect tab.texts(css(".working .amount")) == ["+7", "−4", "3"]
   expect tab.texts(css(".foot .words")) == ["A is"]
   expect tab.count(css(".line:nth-child(2) .subtracted[x='0'][y='7']")) == 1
-  wait(500ms)
+  outlast_double_click()
   tab.click("Enter 3")
-  expect grid(tab, 1)[0] == "3 . 4 ." and tab.count(css(".hint")) == 0 and tab.is_focused(first)
+  expect grid(tab, 1)[0] == "3 . 4 ." and tab.count(css(".hint")) == 0 and tab.is_focused(first_box)
   tab.click("Undo")
   expect grid(tab, 1)[0] == ". . 4 ." and tab.count(css(".hint")) == 0
 }
 
 test "a hint subtracts overlapping tallies" {
   tab = open_tab("/")
-  fill(tab, first, "3")
-  fill(tab, "Yellow warblers on the crane on Tuesday", "1")
-  fill(tab, "Redstarts on the crane on Tuesday", "1")
-  fill(tab, "Redstarts on the crane on Monday", "3")
-  fill(tab, "Redstarts on the cargo on Monday", "2")
+  type_in(tab, first_box, "3")
+  type_in(tab, "Yellow warblers on the crane on Tuesday", "1")
+  type_in(tab, "Redstarts on the crane on Tuesday", "1")
+  type_in(tab, "Redstarts on the crane on Monday", "3")
+  type_in(tab, "Redstarts on the cargo on Monday", "2")
   tab.press("h")
   tab.press("h")
 
@@ -49,10 +47,10 @@ test "a hint subtracts overlapping tallies" {
 test "a squeeze shows a ceiling and a floor" {
   tab = open_tab("/")
   tab.click("Open sea")
-  fill(tab, "Yellow warblers on the crane on Tuesday", "2")
-  fill(tab, "Yellow warblers on the cargo on Wednesday", "2")
-  fill(tab, "Ceruleans in the rigging on Monday", "2")
-  fill(tab, "Ceruleans on the cargo on Monday", "1")
+  type_in(tab, "Yellow warblers on the crane on Tuesday", "2")
+  type_in(tab, "Yellow warblers on the cargo on Wednesday", "2")
+  type_in(tab, "Ceruleans in the rigging on Monday", "2")
+  type_in(tab, "Ceruleans on the cargo on Monday", "1")
   for key in ["h", "h"] { tab.press(key) }
 
   // The crane had 8 in all, with 2 on Tuesday and over 2 on Wednesday, and over 2 on Monday too.
@@ -77,8 +75,8 @@ test "the other blanks in a sum get their letters once the working is shown" {
 
 test "a wrong count is pointed out, without its answer" {
   tab = open_tab("/")
-  fill(tab, "Redstarts on the cargo on Tuesday", "2")
-  tab.click(first)
+  type_in(tab, "Redstarts on the cargo on Tuesday", "2")
+  tab.click(first_box)
   tab.click("Hint")
   expect tab.texts(css(".hint h2")) == ["Redstarts on the cargo on Tuesday"]
   expect tab.texts(css(".caption strong")) == ["Redstarts on the cargo on Tuesday"]
@@ -107,8 +105,8 @@ test "the focus goes with the cursor to a hint's box" {
   tab = open_tab("/")
   tab.click("Redstarts on the cargo on Tuesday")
   for key in ["h", "escape"] { tab.press(key) }
-  expect tab.attribute(css(".spot.selected"), "aria-label") == first
-  expect tab.is_focused(first)
+  expect tab.attribute(css(".spot.selected"), "aria-label") == first_box
+  expect tab.is_focused(first_box)
 }
 
 test "a hint doesn't come back when a count is erased, or its voyage is opened again" {
@@ -128,8 +126,8 @@ type Detour = entry | erasure | undo | start_over | voyage | route | escape | cl
 // Each of these closes a hint, and `come_back` then puts the table back as it was.
 fn leave(tab: BrowserTab, detour: Detour) {
   match detour {
-    :entry => fill(tab, first, "5")
-    :erasure => for label in [second, "Erase"] { tab.click(label) }
+    :entry => type_in(tab, first_box, "5")
+    :erasure => for label in [second_box, "Erase"] { tab.click(label) }
     :undo => tab.click("Undo")
     :start_over => clear_sheet(tab)
     :voyage => tab.click("Next voyage")
@@ -151,13 +149,13 @@ fn come_back(tab: BrowserTab, detour: Detour) {
 }
 
 fn expect_hint_stays_closed(tab: BrowserTab, closer: BrowserTab, detour: Detour, asks: Int) {
-  fill(closer, second, "2")
+  type_in(closer, second_box, "2")
   for _ in 0..asks { tab.press("h") }
   expect tab.count(css(".hint")) == 1
   leave(closer, detour)
   expect tab.count(css(".hint")) == 0
   come_back(closer, detour)
-  expect tab.texts(css(".entry")) == ["2"] and tab.count(css(".hint, .cited, .letter")) == 0
+  expect entries(tab) == ["2"] and tab.count(css(".hint, .cited, .letter")) == 0
   tab.press("h")
   expect tab.count(css(".nudge")) == 1 and tab.count(css(".working")) == 0
 }

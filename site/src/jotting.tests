@@ -1,24 +1,24 @@
 // Which digits join the figure that's jotted on a missing total, and which start a new one.
 import test_tabs { BrowserTab, css, open_tab }
-import ./helpers { clear_sheet, fill, pick }
+import ./helpers/names { first_box, missing_total, more_yellow }
+import ./helpers/playing { clear_sheet, go_to_voyage, pick, type_in }
 
 with test_tabs
 
-const first = "Yellow warblers in the rigging on Monday"
-const missing = "Birds on the crane on Monday"
-
-fn jotting(tab: BrowserTab) -> Text { tab.texts(css("[aria-label='{missing}'] .jotting")).join("") }
+fn jotting(tab: BrowserTab) -> Text {
+  tab.texts(css("[aria-label='{missing_total}'] .jotting")).join("")
+}
 
 test "typing over a jotting replaces it" {
   tab = open_tab("/")
-  fill(tab, missing, "9")
+  type_in(tab, missing_total, "9")
   tab.reload()
-  fill(tab, missing, "12")
+  type_in(tab, missing_total, "12")
   expect jotting(tab) == "12"
-  tab.click(first)
-  fill(tab, missing, "7")
+  tab.click(first_box)
+  type_in(tab, missing_total, "7")
   expect jotting(tab) == "7"
-  fill(tab, missing, "75")
+  type_in(tab, missing_total, "75")
   expect jotting(tab) == "75"
   tab.click("Undo")
   expect jotting(tab) == "7"
@@ -28,7 +28,7 @@ test "typing over a jotting replaces it" {
 
 test "quick presses of the keypad each count, and a digit past 99 starts a new figure" {
   tab = open_tab("/")
-  tab.click(missing)
+  tab.click(missing_total)
   tab.double_click(css(".digit", text: "1"))
   expect jotting(tab) == "11"
   tab.press("3")
@@ -42,18 +42,14 @@ test "quick presses of the keypad each count, and a digit past 99 starts a new f
 test "what's typed on a total that was just picked never depends on its old jotting" {
   set_time_limit(120s)
   tab = open_tab("/")
-  (name, largest) = each((missing, 99), ("Birds aboard over all days", 199))
-  if name != missing {
-    tab.click("Gale")
-    tab.type("Voyage", "116")
-    tab.press("enter")
-  }
+  (name, largest) = each((missing_total, 99), ("Birds aboard over all days", 199))
+  if name != missing_total { go_to_voyage(tab, "Gale", "116") }
 
   figures = [0, 1, 9, 10, 19, largest]
   for earlier in figures {
     for later in figures {
       for figure in [earlier, later] {
-        fill(tab, name, "{figure}")
+        type_in(tab, name, "{figure}")
         expect tab.texts(css(".jotting")) == ["{figure}"]
       }
     }
@@ -83,24 +79,24 @@ fn interrupt(tab: BrowserTab, interruption: Interruption) {
   match interruption {
     :reload => {
       tab.reload()
-      tab.focus(missing)
+      tab.focus(missing_total)
     }
-    :same_total => tab.click(missing)
-    :another_box => for name in [first, missing] { tab.click(name) }
+    :same_total => tab.click(missing_total)
+    :another_box => for name in [first_box, missing_total] { tab.click(name) }
     :arrows => for key in ["left", "right"] { tab.press(key) }
-    :comparison => pick(tab, "More yellow warblers than redstarts in the rigging over all days")
+    :comparison => pick(tab, more_yellow)
     :hint => {
       tab.press("h")
-      tab.focus(missing)
+      tab.focus(missing_total)
     }
     :another_voyage => {
       for label in ["Next voyage", "Previous voyage"] { tab.click(label) }
-      tab.focus(missing)
+      tab.focus(missing_total)
     }
     :same_voyage => {
       tab.type("Voyage", "01")
       tab.press("enter")
-      tab.focus(missing)
+      tab.focus(missing_total)
     }
     :undo_and_redo => for label in ["Undo", "Redo"] { tab.click(label) }
     :erase_and_undo => for label in ["Erase", "Undo"] { tab.click(label) }
@@ -110,16 +106,16 @@ fn interrupt(tab: BrowserTab, interruption: Interruption) {
       clear_sheet(tab)
       tab.click("Undo")
     }
-    :other_tab => fill(open_tab("/"), first, "3")
+    :other_tab => type_in(open_tab("/"), first_box, "3")
     :other_tab_and_back => {
       other = open_tab("/")
-      fill(other, first, "3")
+      type_in(other, first_box, "3")
       other.click("Undo")
     }
     :unheard_tab => {
       other = open_tab("/", browser: "other")
       other.store(:local, "warblers", tab.stored(:local, "warblers"))
-      fill(other, first, "3")
+      type_in(other, first_box, "3")
       tab.store(:local, "warblers", other.stored(:local, "warblers"), is_heard: false)
     }
   }
@@ -129,7 +125,7 @@ test "a digit starts a new figure after a reload, a pick or any other change to 
   set_time_limit(120s)
   tab = open_tab("/")
   for label in ["Birds in the rigging on Monday", "Add"] { tab.click(label) }
-  fill(tab, missing, "1")
+  type_in(tab, missing_total, "1")
   interrupt(tab, each(Interruption.all))
   expect jotting(tab) == "1"
   tab.press("2")
@@ -142,7 +138,7 @@ test "it joins the figure after anything else" {
   set_time_limit(120s)
   (tab, other) = (open_tab("/"), open_tab("/"))
   other.click("Coast")
-  fill(tab, missing, "1")
+  type_in(tab, missing_total, "1")
   each(tab.press("g"), tab.click("By perch"), tab.press("n"), tab.click("Add"), other.press("5"))
   tab.click(css(".digit", text: "2"))
   expect jotting(tab) == "12"
@@ -150,8 +146,8 @@ test "it joins the figure after anything else" {
 
 test "a digit that leaves the jotting as it was is no step of Undo, but starts a figure" {
   tab = open_tab("/")
-  fill(tab, missing, "1")
-  fill(tab, missing, "12")
+  type_in(tab, missing_total, "1")
+  type_in(tab, missing_total, "12")
   expect jotting(tab) == "12"
   tab.click("Undo")
   expect jotting(tab) == "1"
@@ -162,7 +158,7 @@ test "a digit that leaves the jotting as it was is no step of Undo, but starts a
 test "a press of Fill that fills nothing doesn't end the figure" {
   tab = open_tab("/")
   tab.click("Coast")
-  fill(tab, "Birds on the crane on Tuesday", "1")
+  type_in(tab, "Birds on the crane on Tuesday", "1")
   tab.press("f")
   expect tab.texts(css(".filled")) == ["Nothing to fill."]
   tab.press("2")
@@ -172,7 +168,7 @@ test "a press of Fill that fills nothing doesn't end the figure" {
 test "a figure ends even if one press both hears of another tab's change and reverses it" {
   (tab, other) = (open_tab("/"), open_tab("/", browser: "other"))
   for label in ["Birds in the rigging on Monday", "Add"] { tab.click(label) }
-  fill(tab, missing, "1")
+  type_in(tab, missing_total, "1")
   other.store(:local, "warblers", tab.stored(:local, "warblers"))
   for label in ["Birds in the rigging on Monday", "Add"] { other.click(label) }
   tab.store(:local, "warblers", other.stored(:local, "warblers"), is_heard: false)

@@ -1,9 +1,8 @@
 import test_tabs { BrowserTab, css, open_tab }
-import ./helpers { fill, grid, hold, notes, strike }
+import ./helpers/names { first_box }
+import ./helpers/playing { grid, hold, notes, strike, type_in }
 
 with test_tabs
-
-const first = "Yellow warblers in the rigging on Monday"
 
 test "holding H names the tallies, and it takes another press to show the working" {
   tab = open_tab("/")
@@ -18,7 +17,7 @@ test "holding Backspace erases an entry but not its notes, and G and N act once 
   tab = open_tab("/")
   for key in ["n", "2", "3", "n", "3"] { tab.press(key) }
   hold(tab, "backspace")
-  expect grid(tab, 1)[0] == ". . 4 ." and notes(tab, first) == ["2", "3"]
+  expect grid(tab, 1)[0] == ". . 4 ." and notes(tab, first_box) == ["2", "3"]
   hold(tab, "g")
   expect tab.texts(css("caption")) == ["Yellow", "Redstart", "All species"]
   hold(tab, "n")
@@ -72,7 +71,7 @@ test "holding Enter on a button that writes or hints is the same as one press" {
 
 test "the arrows, Undo and Redo repeat" {
   tab = open_tab("/")
-  fill(tab, first, "12345678")
+  type_in(tab, first_box, "12345678")
   tab.key_down("control")
   hold(tab, "z")
   expect grid(tab, 1)[0] == "2 . 4 ."

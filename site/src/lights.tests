@@ -1,5 +1,5 @@
 import test_tabs { css, open_tab }
-import ./helpers { add }
+import ./helpers/playing { add }
 
 with test_tabs
 

@@ -1,25 +1,23 @@
 // Each tab has its own voyage.
 import test_tabs { css, open_blank_tab, open_tab }
-import ./helpers { fill, grid, notes, voyage_of }
+import ./helpers/names { first_box, second_box }
+import ./helpers/playing { entries, grid, notes, type_in, voyage_of }
 
 with test_tabs
 
-const first = "Yellow warblers in the rigging on Monday"
-const second = "Redstarts on the cargo on Monday"
-
 test "opening a voyage moves only that tab, and a reload neither moves a tab nor is a choice" {
   (tab, other) = (open_tab("/"), open_tab("/"))
-  fill(tab, first, "3")
+  type_in(tab, first_box, "3")
   other.click("Gale")
-  fill(other, first, "2")
-  expect voyage_of(tab) == "Harbor 1" and tab.texts(css(".entry")) == ["3"]
+  type_in(other, first_box, "2")
+  expect voyage_of(tab) == "Harbor 1" and entries(tab) == ["3"]
   tab.click("Undo")
-  expect tab.count(css(".entry")) == 0 and other.texts(css(".entry")) == ["2"]
+  expect tab.count(css(".entry")) == 0 and entries(other) == ["2"]
 
   tab.reload()
   expect voyage_of(tab) == "Harbor 1"
   newest = open_tab("/")
-  expect voyage_of(newest) == "Gale 1" and newest.texts(css(".entry")) == ["2"]
+  expect voyage_of(newest) == "Gale 1" and entries(newest) == ["2"]
 }
 
 test "a tab that has never chosen or written anything keeps its voyage too" {
@@ -34,7 +32,7 @@ test "a tab that has never chosen or written anything keeps its voyage too" {
 test "a route's button goes to its last chosen voyage, unless the tab is already on that route" {
   (tab, other) = (open_tab("/"), open_tab("/"))
   for label in ["Next voyage", "Coast"] { other.click(label) }
-  fill(tab, first, "3")
+  type_in(tab, first_box, "3")
   tab.click("Harbor")
   expect voyage_of(tab) == "Harbor 1" and tab.is_enabled("Undo")
   expect voyage_of(open_tab("/")) == "Coast 1"
@@ -45,23 +43,23 @@ test "a route's button goes to its last chosen voyage, unless the tab is already
 
 test "a tab that's behind on another voyage keeps its Undo, and finds the latest choice" {
   (tab, other) = (open_tab("/"), open_tab("/", browser: "other"))
-  fill(tab, first, "34")
+  type_in(tab, first_box, "34")
   other.store(:local, "warblers", tab.stored(:local, "warblers"))
   for label in ["Coast", "Next voyage", "7"] { other.click(label) }
   tab.store(:local, "warblers", other.stored(:local, "warblers"), is_heard: false)
   if each(true, false) {
     tab.click("Undo")
-    expect tab.texts(css(".entry")) == ["3"] and tab.is_enabled("Undo") and tab.is_enabled("Redo")
+    expect entries(tab) == ["3"] and tab.is_enabled("Undo") and tab.is_enabled("Redo")
   }
 
   tab.click("Coast")
-  expect voyage_of(tab) == "Coast 2" and tab.texts(css(".entry")) == ["7"]
+  expect voyage_of(tab) == "Coast 2" and entries(tab) == ["7"]
 }
 
 test "nothing that another tab does on another voyage changes this one" {
   set_time_limit(120s)
   (tab, other) = (open_tab("/"), open_tab("/"))
-  fill(tab, second, "25")
+  type_in(tab, second_box, "25")
   for key in ["control+z", "h", "h", "down"] { tab.press(key) }
   shown = tab.texts(css("main"))
   writing: List<Text> = [
@@ -97,7 +95,7 @@ test "a save from the earlier page opens on its voyage, with all of its sheets" 
   tab.visit("/")
   expect voyage_of(tab) == "Gale 2"
   tab.click("Previous voyage")
-  expect notes(tab, first) == ["2"]
+  expect notes(tab, first_box) == ["2"]
   for label in ["Harbor", "Previous voyage"] { tab.click(label) }
   expect grid(tab, 1) == ["3 . 4 .", "4 . . 9", "7 . 12 ."]
 }

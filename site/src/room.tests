@@ -1,6 +1,6 @@
 // There's room to work on the slate and to use Fill, on a laptop and on a phone.
 import test_tabs { BrowserTab, css, open_tab, wait }
-import ./helpers { add, feet, fill, subtract }
+import ./helpers/playing { add, feet, subtract, type_in }
 
 with test_tabs
 
@@ -92,7 +92,7 @@ test "at 390 wide, an offer or the warning stays in view with a long foot, clear
   add(tab, "Ceruleans aboard on Tuesday")
   tab.click("First sum")
   is_wrong = each(false, true)
-  if is_wrong { fill(tab, "Ceruleans on the cargo on Tuesday", "5") }
+  if is_wrong { type_in(tab, "Ceruleans on the cargo on Tuesday", "5") }
   finding = if is_wrong { css(".slate-bar p", text: warning) } else { offer }
   totals: List<Text> = ["Yellow warblers aboard on Monday", "Birds on the crane over all days"]
   for target in totals + [remark(1), remark(13), remark(1)] {
@@ -118,7 +118,7 @@ test "a small letter is clear of the notes and a hint's capital, at any width an
   tab.click("Notes")
   (hinted, last) = ("Ceruleans on the cargo on Tuesday", "Blackpolls on the crane on Wednesday")
   digits = each("012345", "0123456789")
-  for name in [hinted, last] { fill(tab, name, digits) }
+  for name in [hinted, last] { type_in(tab, name, digits) }
   tab.press("h")
   expect tab.texts(css("[aria-label='{hinted}'] :is(.letter, .small-letter)")).size == 2
   for width in [360, 390, 768, 1280] {

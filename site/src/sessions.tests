@@ -1,7 +1,7 @@
 // Plays at random on three voyages, and compares the page with a plain model after every move.
 import random
 import test_tabs { BrowserTab, css, open_tab }
-import ./helpers { clear_sheet, notes, strike, voyage_of }
+import ./helpers/playing { clear_sheet, go_to_voyage, notes, strike, voyage_of }
 import ./rules/crew { name_of }
 import ./rules/plain_fill { plain_fill }
 import ./rules/table { Cell }
@@ -234,9 +234,7 @@ fn make_move(tab: BrowserTab, edit model: Model, edit rng: random.Rng) {
 
 fn sail(tab: BrowserTab, voyage: Int) {
   (route, number) = voyages[voyage]
-  tab.click(route)
-  tab.type("Voyage", number)
-  tab.press("enter")
+  go_to_voyage(tab, route, number)
 }
 
 // An entry hides the notes under it.

@@ -1,6 +1,7 @@
 // The puzzle can be played in a window as small as 320 by 225.
 import test_tabs { BrowserTab, css, wait }
-import ./helpers { Screen, add, feet, grid, open_on }
+import ./helpers/names { first_box }
+import ./helpers/playing { Screen, add, feet, grid, open_on }
 
 with test_tabs
 
@@ -33,9 +34,7 @@ test "in a short window, a grid can be seen whole and written in, and the button
   wait(1s)
   scroll_to(tab, monday)
   expect is_seen_whole(tab, monday, screen)
-  for target in ["Yellow warblers in the rigging on Monday", css(".digit", text: "3")] {
-    press(tab, target, screen)
-  }
+  for target in [first_box, css(".digit", text: "3")] { press(tab, target, screen) }
 
   expect grid(tab, 1)[0] == "3 . 4 ."
   for key in ["down", "down"] { tab.press(key) }
@@ -47,7 +46,7 @@ test "in a short window, a grid can be seen whole and written in, and the button
 
 test "an arrow key brings the selected box back into view, even at the edge of the grids" {
   tab = open_on(zoomed_laptop)
-  tab.click("Yellow warblers in the rigging on Monday")
+  tab.click(first_box)
   scroll_to(tab, css(".desk"))
   expect not is_seen_whole(tab, css(".spot.selected"), zoomed_laptop)
   tab.press(each("up", "left", "down", "right"))

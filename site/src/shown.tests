@@ -1,5 +1,6 @@
 // Reads a puzzle off the page, by the grids' headings and the remarks' words, as a player has to.
 import test_tabs { BrowserTab, css, open_tab }
+import ./helpers/playing { go_to_voyage }
 import ./rules/english { comparison_in, group_named }
 import ./rules/tally { Tally, Total }
 import ./rules/voyage { Route, Voyage }
@@ -32,9 +33,7 @@ test "each route shows every tally of its puzzles and no other, in each grouping
   tallies = Voyage { route, number }.puzzle().tallies
 
   tab = open_tab("/")
-  tab.click(route.label)
-  tab.type("Voyage", "{number}")
-  tab.press("enter")
+  go_to_voyage(tab, route.label, "{number}")
   for grouping in ["By species", "By perch", "By day"] {
     tab.click(grouping)
     shown = tallies_shown(tab)

@@ -1,19 +1,15 @@
 // Start over asks first.
-import test_tabs { BrowserTab, css, open_tab, role, wait }
-import ./helpers { clear_sheet, fill, grid, hold, voyage_of }
+import test_tabs { BrowserTab, css, open_tab, role }
+import ./helpers/names { first_box, second_box }
+import ./helpers/playing { clear_sheet, entries, hold, type_in, voyage_of }
 
 with test_tabs
 
-const first = "Yellow warblers in the rigging on Monday"
-const second = "Redstarts on the cargo on Monday"
-
 fn is_asking(tab: BrowserTab) -> Bool { tab.count(css("dialog")) == 1 }
-
-fn entries(tab: BrowserTab) -> List<Text> { tab.texts(css(".entry")) }
 
 test "the sheet is kept unless the player agrees, and a clearing can be undone" {
   tab = open_tab("/")
-  fill(tab, first, "3")
+  type_in(tab, first_box, "3")
   tab.click("Start over")
   expect tab.is_visible("Start over on Harbor, voyage 1?") and tab.is_focused("Keep my work")
   tab.press("5")
@@ -31,7 +27,7 @@ test "the game's keys do nothing while it's asking, and Escape leaves a hint ope
   set_time_limit(120s)
   tab = open_tab("/")
   for key in ["2", "3", "4", "control+z", "h"] { tab.press(key) }
-  tab.click(first)
+  tab.click(first_box)
   shown = tab.texts(css("main"))
   tab.click("Start over")
   for key in ["5", "backspace", "delete", "n", "g", "h", "right", "control+y", "control+z"] {
@@ -46,7 +42,7 @@ test "the game's keys do nothing while it's asking, and Escape leaves a hint ope
 
 test "neither a double click nor a held Enter answers the question" {
   tab = open_tab("/")
-  fill(tab, first, "3")
+  type_in(tab, first_box, "3")
   tab.focus("Start over")
   each(tab.double_click(role(:button, "Start over")), hold(tab, "enter"))
   expect is_asking(tab)
@@ -65,27 +61,27 @@ test "nor does a double click when the question puts its Clear button under the 
 
 test "the question closes if another tab changes that sheet" {
   (tab, other) = (open_tab("/"), open_tab("/"))
-  fill(tab, first, "3")
+  type_in(tab, first_box, "3")
   tab.click("Start over")
-  fill(other, second, "2")
+  type_in(other, second_box, "2")
   expect not is_asking(tab) and tab.is_disabled("Undo")
   expect entries(tab) == ["3", "2"] and entries(other) == ["3", "2"]
 }
 
 test "a note or a jotting in another tab closes it too" {
   (tab, other) = (open_tab("/"), open_tab("/"))
-  fill(tab, first, "3")
+  type_in(tab, first_box, "3")
   tab.click("Start over")
   other.click("Notes")
-  fill(other, each(second, "Birds on the crane on Monday"), "2")
+  type_in(other, each(second_box, "Birds on the crane on Monday"), "2")
   expect not is_asking(tab) and entries(tab) == ["3"]
 }
 
 test "work that the tab hasn't heard of by the time that the player agrees isn't cleared" {
   (tab, other) = (open_tab("/"), open_tab("/", browser: "other"))
-  for writer in [tab, other] { fill(writer, first, "3") }
+  for writer in [tab, other] { type_in(writer, first_box, "3") }
   tab.click("Start over")
-  fill(other, second, "2")
+  type_in(other, second_box, "2")
   tab.store(:local, "warblers", other.stored(:local, "warblers"), is_heard: false)
   tab.click("Clear the sheet")
   expect entries(tab) == ["3", "2"] and tab.is_disabled("Undo")
@@ -103,7 +99,7 @@ test "the question outlasts work on another voyage, and clears only the one that
 // On some phones a tap on a button leaves the focus in the field, until the question takes it.
 test "the question closes if a number that was still being typed changes the voyage" {
   tab = open_tab("/")
-  fill(tab, first, "3")
+  type_in(tab, first_box, "3")
   tab.type("Voyage", "2")
   tab.fire_event("Start over", "click")
   expect not is_asking(tab) and voyage_of(tab) == "Harbor 2"

@@ -1,20 +1,16 @@
 // Filling the slate's sums.
-import test_tabs { BrowserTab, css, open_blank_tab, open_tab }
-import ./helpers { add, clear_sheet, feet, fill, hold, notes, pick, strike, subtract }
+import test_tabs { BrowserTab, css, open_blank_tab, open_tab, wait }
+import ./helpers/names { first_box, monday_rigging, more_yellow, tuesday_rigging }
+import ./helpers/playing { add, clear_sheet, feet, hold, notes, pick, strike, subtract, type_in }
 
 with test_tabs
-
-const first = "Yellow warblers in the rigging on Monday"
-const monday = "Birds in the rigging on Monday"
-const tuesday = "Birds in the rigging on Tuesday"
-const more_yellow = "More yellow warblers than redstarts in the rigging over all days"
 
 fn reason_shown(tab: BrowserTab) -> Text { tab.texts(css(".refusal")).join("") }
 
 test "the keys and the buttons put the pressed comparison in, or else the selected total" {
   tab = open_tab("/")
-  fill(tab, first, "3")
-  pick(tab, tuesday)
+  type_in(tab, first_box, "3")
+  pick(tab, tuesday_rigging)
   tab.hover(css(".remark"))
   hold(tab, "+")
   expect feet(tab) == ["a + b is 3"]
@@ -30,7 +26,7 @@ test "the keys and the buttons put the pressed comparison in, or else the select
 
 test "a plus may need Shift, but a browser's own zoom keys put nothing in" {
   tab = open_tab("/")
-  pick(tab, monday)
+  pick(tab, monday_rigging)
   modifier = each("shift", "control")
   tab.key_down(modifier)
   strike(tab, "+")
@@ -42,7 +38,7 @@ test "a plus may need Shift, but a browser's own zoom keys put nothing in" {
 test "a held key makes one line, a ninth is refused, and a hint stays open throughout" {
   tab = open_tab("/")
   tab.press("h")
-  pick(tab, monday)
+  pick(tab, monday_rigging)
   hold(tab, "-")
   expect feet(tab) == ["−a is −3"]
   for _ in 0..7 { tab.press("-") }
@@ -56,11 +52,11 @@ test "a held key makes one line, a ninth is refused, and a hint stays open throu
 
 test "a count, a photograph and a missing total are each refused, with the reason" {
   tab = open_tab("/")
-  fill(tab, "Birds on the crane on Monday", "4")
-  fill(tab, "Redstarts on the cargo on Monday", "2")
+  type_in(tab, "Birds on the crane on Monday", "4")
+  type_in(tab, "Redstarts on the cargo on Monday", "2")
   saved = tab.stored(:local, "warblers")
   for (name, reason) in [
-    (first, "A count can't"),
+    (first_box, "A count can't"),
     ("Redstarts in the rigging on Monday", "A photograph can't"),
     ("Redstarts on the cargo on Monday", "A count can't"),
     ("Birds on the crane on Monday", "A missing total can't"),
@@ -91,7 +87,7 @@ test "a comparison that goes the other way is refused, and taken in the other su
 test "the sums are saved with their voyage, shared by tabs, and cleared by Start over" {
   (tab, other) = (open_tab("/"), open_tab("/"))
   other.click("Second sum")
-  add(tab, monday)
+  add(tab, monday_rigging)
   expect feet(tab) == ["a is 3"] and feet(other) == ["a is 3"]
   expect tab.attribute("First sum", "aria-pressed") == "true"
   for either in [tab, other] { either.reload() }
@@ -106,11 +102,11 @@ test "the sums are saved with their voyage, shared by tabs, and cleared by Start
 
 test "a tab that's behind adds to the newest sum, or says why it can't" {
   (tab, other) = (open_tab("/"), open_tab("/", browser: "other"))
-  fill(tab, "Redstarts on the cargo on Monday", "2")
+  type_in(tab, "Redstarts on the cargo on Monday", "2")
   lines = each(7, 8)
-  pick(other, monday)
+  pick(other, monday_rigging)
   for _ in 0..lines { strike(other, "+") }
-  pick(tab, monday)
+  pick(tab, monday_rigging)
   tab.store(:local, "warblers", other.stored(:local, "warblers"), is_heard: false)
   strike(tab, "+")
   expect feet(tab) == ["8a is 24"] and (reason_shown(tab) != "") == (lines == 8)
@@ -130,7 +126,7 @@ test "a save from before the slate opens with its work, an empty slate and no no
   tab = open_blank_tab()
   tab.store(:local, "warblers", earlier_save)
   tab.visit("/")
-  test_tabs.wait(1s)
+  wait(1s)
   expect tab.texts(css(".entry, .jotting")) == ["3", "12"]
   expect notes(tab, "Yellow warblers on the cargo on Monday") == ["2"]
   expect feet(tab) == [] and tab.count(css(".toast")) == 0
@@ -138,7 +134,7 @@ test "a save from before the slate opens with its work, an empty slate and no no
 
 test "a saved line that isn't one of the voyage's tallies is ignored" {
   tab = open_tab("/")
-  add(tab, monday)
+  add(tab, monday_rigging)
   tab.store(:local, "warblers", tab.stored(:local, "warblers")?.replace(",7]", ",8]"))
   expect feet(tab) == [] and tab.is_enabled("Start over")
 }

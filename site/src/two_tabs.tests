@@ -1,28 +1,24 @@
 // A tab can write before it has heard of another's change to the same voyage.
-import test_tabs { BrowserTab, open_tab, wait }
-import ./helpers { clear_sheet, fill, grid }
+import test_tabs { BrowserTab, open_tab }
+import ./helpers/names { first_box, missing_total, second_box, third_box }
+import ./helpers/playing { clear_sheet, grid, outlast_double_click, type_in }
 
 with test_tabs
 
-const first = "Yellow warblers in the rigging on Monday"
-const second = "Redstarts on the cargo on Monday"
-const third = "Redstarts on the crane on Monday"
-const missing = "Birds on the crane on Monday"
-
 test "a count that's typed in a tab that's behind joins those from the other tab" {
   other = open_tab("/", browser: "other")
-  fill(other, second, "2")
-  fill(other, third, "3")
+  type_in(other, second_box, "2")
+  type_in(other, third_box, "3")
 
   tab = open_tab("/")
   tab.store(:local, "warblers", other.stored(:local, "warblers"), is_heard: false)
-  fill(tab, first, "3")
+  type_in(tab, first_box, "3")
   expect grid(tab, 1) == ["3 . 4 .", "4 2 3 9", "7 . 7 ."]
 }
 
 fn write_notes(tab: BrowserTab, name: Str, digits: Str) {
   tab.press("n")
-  fill(tab, name, digits)
+  type_in(tab, name, digits)
   tab.press("n")
 }
 
@@ -30,17 +26,17 @@ fn write_notes(tab: BrowserTab, name: Str, digits: Str) {
 // of each kind. The first hasn't heard of those.
 fn fall_behind() -> (BrowserTab, BrowserTab) {
   (behind, ahead) = (open_tab("/"), open_tab("/", browser: "other"))
-  fill(behind, second, "2")
-  fill(behind, "Redstarts on the cargo on Tuesday", "1")
-  fill(behind, third, "8")
+  type_in(behind, second_box, "2")
+  type_in(behind, "Redstarts on the cargo on Tuesday", "1")
+  type_in(behind, third_box, "8")
   behind.click("Undo")
 
   ahead.store(:local, "warblers", saved(behind))
   ahead.click("Redstarts on the cargo on Tuesday")
   ahead.click("Erase")
-  fill(ahead, "Yellow warblers on the cargo on Tuesday", "2")
-  write_notes(ahead, third, "35")
-  fill(ahead, missing, "1")
+  type_in(ahead, "Yellow warblers on the cargo on Tuesday", "2")
+  write_notes(ahead, third_box, "35")
+  type_in(ahead, missing_total, "1")
   behind.store(:local, "warblers", saved(ahead), is_heard: false)
   (behind, ahead)
 }
@@ -57,16 +53,16 @@ test "whatever is written in a tab that's behind, it's as if that tab had been u
   writing = each(Writing.all)
   for tab in [behind, ahead] {
     match writing {
-      :entry => fill(tab, first, "6")
-      :note => write_notes(tab, third, "4")
-      :jotting => fill(tab, missing, "2")
+      :entry => type_in(tab, first_box, "6")
+      :note => write_notes(tab, third_box, "4")
+      :jotting => type_in(tab, missing_total, "2")
       :erasure => {
-        tab.click(second)
+        tab.click(second_box)
         tab.click("Erase")
       }
       :hint => for label in ["Hint", "Show the working", "Enter 3"] {
         tab.click(label)
-        wait(500ms)
+        outlast_double_click()
       }
     }
   }

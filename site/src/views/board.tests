@@ -1,5 +1,5 @@
 import test_tabs { css, open_tab, wait }
-import ../helpers { grid }
+import ../helpers/playing { grid }
 
 with test_tabs
 

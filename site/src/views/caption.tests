@@ -1,5 +1,5 @@
 import test_tabs { BrowserTab, css, open_tab }
-import ../helpers { fill }
+import ../helpers/playing { type_in }
 
 with test_tabs
 
@@ -14,7 +14,7 @@ test "the caption says how a box, a photograph and a missing total each stand" {
   expect caption(tab) == "The radio officer's photograph shows 4."
   tab.click("Yellow warblers aboard on Monday")
   expect caption(tab) == "This total is missing. You can jot your own figure here."
-  fill(tab, "Yellow warblers on the cargo on Monday", "5")
+  type_in(tab, "Yellow warblers on the cargo on Monday", "5")
   tab.click("Yellow warblers aboard on Monday")
   expect caption(tab) == "This total is missing. Your counts come to 12."
 }

@@ -1,6 +1,6 @@
 import json
 import test_tabs { BrowserTab, css, open_blank_tab, open_tab }
-import ../helpers { fill }
+import ../helpers/playing { type_in }
 import ../rules/logbook { Logbook }
 import ../rules/table { Day }
 import ../rules/voyage { Voyage }
@@ -19,12 +19,12 @@ test "each settled count is that many birds of its species, on its perch, on its
   expect drawn(tab, "yellow") == [0, 0, 4] and drawn(tab, "redstart") == [4, 0, 0]
   expect tab.count(css(".flier")) == 4
 
-  fill(tab, "Redstarts on the cargo on Monday", "9")
-  fill(tab, "Yellow warblers in the rigging on Monday", "0")
+  type_in(tab, "Redstarts on the cargo on Monday", "9")
+  type_in(tab, "Yellow warblers in the rigging on Monday", "0")
   expect drawn(tab, "yellow") == [0, 0, 4] and drawn(tab, "redstart") == [4, 9, 0]
   expect tab.count(css(".flier")) == 2
 
-  fill(tab, "Yellow warblers on the cargo on Tuesday", "1")
+  type_in(tab, "Yellow warblers on the cargo on Tuesday", "1")
   expect drawn(tab, "yellow") == [0, 1, 0] and drawn(tab, "redstart") == [0, 0, 0]
   expect tab.texts(css(".days button")) == ["Mon 17 birds", "Tue 1 bird"]
   tab.click("Mon 17 birds")
@@ -37,11 +37,11 @@ test "each settled count is that many birds of its species, on its perch, on its
 
 test "notes, jottings and erased counts put no birds on deck" {
   tab = open_tab("/")
-  fill(tab, "Redstarts on the cargo on Monday", "2")
+  type_in(tab, "Redstarts on the cargo on Monday", "2")
   tab.click("Erase")
   tab.click("Notes")
-  fill(tab, "Redstarts on the crane on Monday", "3")
-  fill(tab, "Birds on the crane on Monday", "7")
+  type_in(tab, "Redstarts on the crane on Monday", "3")
+  type_in(tab, "Birds on the crane on Monday", "7")
   expect drawn(tab, "redstart") == [4, 0, 0] and tab.count(css(".deck [data-species]")) == 8
 }
 

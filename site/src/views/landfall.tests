@@ -1,5 +1,7 @@
-import test_tabs { BrowserTab, css, open_tab, wait }
-import ../helpers { add, feet, fill, finish_by_hints, grid, strike, voyage_of }
+import test_tabs { BrowserTab, css, open_tab }
+import ../helpers/playing {
+  add, feet, finish_by_hints, go_to_voyage, grid, outlast_double_click, strike, type_in, voyage_of,
+}
 
 with test_tabs
 
@@ -7,15 +9,15 @@ const last = "Redstarts on the crane on Tuesday"
 
 // These were worked out by hand from the first voyage's tallies.
 fn fill_all_but_last(tab: BrowserTab) {
-  fill(tab, "Yellow warblers in the rigging on Monday", "3")
-  fill(tab, "Yellow warblers on the cargo on Monday", "4")
-  fill(tab, "Redstarts on the cargo on Monday", "2")
-  fill(tab, "Redstarts on the crane on Monday", "3")
-  fill(tab, "Yellow warblers in the rigging on Tuesday", "3")
-  fill(tab, "Yellow warblers on the cargo on Tuesday", "2")
-  fill(tab, "Yellow warblers on the crane on Tuesday", "1")
-  fill(tab, "Redstarts in the rigging on Tuesday", "0")
-  fill(tab, "Redstarts on the cargo on Tuesday", "1")
+  type_in(tab, "Yellow warblers in the rigging on Monday", "3")
+  type_in(tab, "Yellow warblers on the cargo on Monday", "4")
+  type_in(tab, "Redstarts on the cargo on Monday", "2")
+  type_in(tab, "Redstarts on the crane on Monday", "3")
+  type_in(tab, "Yellow warblers in the rigging on Tuesday", "3")
+  type_in(tab, "Yellow warblers on the cargo on Tuesday", "2")
+  type_in(tab, "Yellow warblers on the crane on Tuesday", "1")
+  type_in(tab, "Redstarts in the rigging on Tuesday", "0")
+  type_in(tab, "Redstarts on the cargo on Tuesday", "1")
 }
 
 test "the voyage ends when every tally matches, and not when the grids are merely full" {
@@ -23,7 +25,7 @@ test "the voyage ends when every tally matches, and not when the grids are merel
   expect tab.texts(css(".progress")) == ["2 of 12 counts settled"]
   fill_all_but_last(tab)
   expect tab.texts(css(".progress")) == ["11 of 12 counts settled"]
-  fill(tab, last, "2")
+  type_in(tab, last, "2")
   expect tab.texts(css(".progress")) == ["4 tallies don't match"]
   expect tab.count(css(".landfall")) == 0 and tab.count(css(".island")) == 0
 
@@ -36,11 +38,11 @@ test "the voyage ends when every tally matches, and not when the grids are merel
 test "a table that fits every total but not the comparison isn't the answer" {
   tab = open_tab("/")
   fill_all_but_last(tab)
-  fill(tab, "Yellow warblers in the rigging on Tuesday", "2")
-  fill(tab, "Yellow warblers on the cargo on Tuesday", "3")
-  fill(tab, "Redstarts in the rigging on Tuesday", "1")
-  fill(tab, "Redstarts on the cargo on Tuesday", "0")
-  fill(tab, last, "1")
+  type_in(tab, "Yellow warblers in the rigging on Tuesday", "2")
+  type_in(tab, "Yellow warblers on the cargo on Tuesday", "3")
+  type_in(tab, "Redstarts in the rigging on Tuesday", "1")
+  type_in(tab, "Redstarts on the cargo on Tuesday", "0")
+  type_in(tab, last, "1")
   expect tab.texts(css(".progress")) == ["1 tally doesn't match"]
     and tab.count(css(".landfall")) == 0
 }
@@ -48,7 +50,7 @@ test "a table that fits every total but not the comparison isn't the answer" {
 test "a finished table is safe from a stray key, and stays finished" {
   tab = open_tab("/")
   fill_all_but_last(tab)
-  fill(tab, last, "17")
+  type_in(tab, last, "17")
   for key in ["backspace", "h"] { tab.press(key) }
   expect grid(tab, 2)[1] == "0 1 1 2" and tab.is_disabled("Hint")
   tab.click("Sail on")
@@ -105,7 +107,7 @@ test "following the hints finishes a voyage on the hardest route" {
     tab.click("Hint")
     tab.click("Show the working")
     expect_working_adds_up(tab)
-    wait(500ms)
+    outlast_double_click()
     tab.click(css(".hint .primary"))
   }
 
@@ -114,9 +116,7 @@ test "following the hints finishes a voyage on the hardest route" {
 
 fn finish_voyage(route: Str, number: Str) -> BrowserTab {
   tab = open_tab("/")
-  tab.click(route)
-  tab.type("Voyage", number)
-  tab.press("enter")
+  go_to_voyage(tab, route, number)
   finish_by_hints(tab)
   expect tab.is_visible("Land ho! Every tally matches.")
   tab

@@ -1,16 +1,15 @@
 import test_tabs { css, open_tab, role }
-import ../helpers { fill, grid, hold, notes, voyage_of }
+import ../helpers/names { first_box }
+import ../helpers/playing { grid, hold, notes, type_in, voyage_of }
 
 with test_tabs
 
-const first = "Yellow warblers in the rigging on Monday"
-
 test "work is kept through a reload, and while other voyages are open" {
   tab = open_tab("/")
-  fill(tab, first, "3")
-  fill(tab, "Birds on the crane on Monday", "12")
+  type_in(tab, first_box, "3")
+  type_in(tab, "Birds on the crane on Monday", "12")
   tab.click("Notes")
-  fill(tab, "Redstarts on the cargo on Monday", "21")
+  type_in(tab, "Redstarts on the cargo on Monday", "21")
   tab.click("Next voyage")
   expect tab.count(css(".entry")) == 0 and tab.is_disabled("Undo")
   tab.click("Gale")
@@ -34,7 +33,7 @@ test "a voyage can be chosen by number, which isn't taken for a count" {
   expect tab.is_disabled("Next voyage")
   tab.type("Voyage", each("0", "1000", "gull", ""))
   tab.press("enter")
-  tab.click(first)
+  tab.click(first_box)
   expect tab.is_disabled("Next voyage") and tab.value("Voyage") == "999"
 }
 
@@ -58,14 +57,14 @@ test "a smaller table doesn't leave the cursor or a pressed comparison behind" {
   tab.click("Blackpolls on the crane on Wednesday")
   tab.click(css("li:first-child .remark"))
   tab.click("Harbor")
-  expect tab.texts(css(".caption strong")) == [first] and tab.count(css(".spot.lit")) == 0
+  expect tab.texts(css(".caption strong")) == [first_box] and tab.count(css(".spot.lit")) == 0
 }
 
 test "two tabs share one sheet, and neither can undo the other's work" {
   (one, other) = (open_tab("/"), open_tab("/"))
-  fill(one, first, "3")
-  fill(other, "Redstarts on the cargo on Monday", "2")
-  fill(one, "Redstarts on the crane on Monday", "1")
+  type_in(one, first_box, "3")
+  type_in(other, "Redstarts on the cargo on Monday", "2")
+  type_in(one, "Redstarts on the crane on Monday", "1")
   one.click("Undo")
   expect one.is_disabled("Undo")
   expect grid(one, 1) == ["3 . 4 .", "4 2 . 9", "7 . . ."] and grid(other, 1) == grid(one, 1)
@@ -81,8 +80,8 @@ test "a logbook that can't be read gives a fresh start" {
 test "play goes on when the browser can't save" {
   tab = open_tab("/")
   tab.set_storage_full(true)
-  fill(tab, first, "3")
-  fill(tab, "Redstarts on the cargo on Monday", "2")
+  type_in(tab, first_box, "3")
+  type_in(tab, "Redstarts on the cargo on Monday", "2")
   expect grid(tab, 1) == ["3 . 4 .", "4 2 . 9", "7 . . ."]
 }
 
@@ -92,7 +91,7 @@ test "after Enter on a voyage's number, a digit goes to the grids" {
     tab.type("Voyage", "7")
     for key in ["enter", digit] { tab.press(key) }
     expect voyage_of(tab) == "Harbor 7"
-    expect tab.texts(css("[aria-label='{first}'] .entry")) == [digit]
+    expect tab.texts(css("[aria-label='{first_box}'] .entry")) == [digit]
   }
 
   tab.type("Voyage", "1000")

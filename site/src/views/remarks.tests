@@ -1,5 +1,5 @@
 import test_tabs { css, open_tab }
-import ../helpers { fill }
+import ../helpers/playing { type_in }
 
 with test_tabs
 
@@ -32,10 +32,10 @@ test "its thumbnail follows the grouping" {
 
 test "a tie breaks a comparison" {
   tab = open_tab("/")
-  fill(tab, "Yellow warblers in the rigging on Monday", "3")
-  fill(tab, "Redstarts in the rigging on Tuesday", "0")
+  type_in(tab, "Yellow warblers in the rigging on Monday", "3")
+  type_in(tab, "Redstarts in the rigging on Tuesday", "0")
   expect tab.attribute(css(".remark"), "data-standing") == "open"
-  fill(tab, "Yellow warblers in the rigging on Tuesday", "1")
+  type_in(tab, "Yellow warblers in the rigging on Tuesday", "1")
   expect tab.attribute(css(".remark"), "data-standing") == "broken"
   tab.press("2")
   expect tab.attribute(css(".remark"), "data-standing") == "met"

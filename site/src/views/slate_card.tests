@@ -1,12 +1,8 @@
 import test_tabs { BrowserTab, css, open_tab }
-import ../helpers { add, feet, fill, grid, notes, subtract }
+import ../helpers/names { first_box, monday_rigging, more_yellow, tuesday_rigging }
+import ../helpers/playing { add, feet, grid, notes, subtract, type_in }
 
 with test_tabs
-
-const first = "Yellow warblers in the rigging on Monday"
-const monday = "Birds in the rigging on Monday"
-const tuesday = "Birds in the rigging on Tuesday"
-const more_yellow = "More yellow warblers than redstarts in the rigging over all days"
 
 fn letters_on(tab: BrowserTab, name: Str) -> List<Text> {
   tab.texts(css("[aria-label='{name}'] .small-letter"))
@@ -14,12 +10,12 @@ fn letters_on(tab: BrowserTab, name: Str) -> List<Text> {
 
 test "the working has each line, what's settled and the foot, and follows the entries" {
   tab = open_tab("/")
-  fill(tab, first, "3")
+  type_in(tab, first_box, "3")
   subtract(tab, more_yellow)
-  add(tab, tuesday)
+  add(tab, tuesday_rigging)
   expect tab.texts(css(".slate .words")) == [
     "{more_yellow}. That's a lead of at least 1.",
-    "{tuesday} (Lookout)",
+    "{tuesday_rigging} (Lookout)",
     "Take off what's settled",
     "Add back what's settled",
     "2a is at most 1",
@@ -28,16 +24,16 @@ test "the working has each line, what's settled and the foot, and follows the en
   expect tab.texts(css(".spot .small-letter")) == ["a"]
   expect letters_on(tab, "Redstarts in the rigging on Tuesday") == ["a"]
 
-  tab.click(first)
+  tab.click(first_box)
   tab.click("Erase")
   expect tab.texts(css(".slate .foot")) == ["−a + 2b is at most −2"]
-    and letters_on(tab, first) == ["a"]
-  expect tab.attribute(first, "aria-description")?.ends_with(" It's a on the slate.") == true
+    and letters_on(tab, first_box) == ["a"]
+  expect tab.attribute(first_box, "aria-description")?.ends_with(" It's a on the slate.") == true
 }
 
 test "any line can be removed, and that and a wipe are each one step of Undo" {
   tab = open_tab("/")
-  for name in [monday, tuesday, monday] { add(tab, name) }
+  for name in [monday_rigging, tuesday_rigging, monday_rigging] { add(tab, name) }
   tab.click("Second sum")
   add(tab, more_yellow)
   both: List<Text> = ["2a + b + c is 9", "a + b − c is at least 5"]
@@ -57,7 +53,7 @@ test "any line can be removed, and that and a wipe are each one step of Undo" {
 
 test "a tab that's behind doesn't wipe lines that it hasn't shown" {
   (tab, other) = (open_tab("/"), open_tab("/", browser: "other"))
-  for either in [tab, other] { add(either, monday) }
+  for either in [tab, other] { add(either, monday_rigging) }
   other.click("Add")
   tab.store(:local, "warblers", other.stored(:local, "warblers"), is_heard: false)
   tab.click("Wipe the slate")
@@ -91,7 +87,7 @@ test "three totals come down to one count, which is entered even with Notes on" 
   tab.click("Open sea")
   add(tab, "Birds aboard on Monday")
   expect feet(tab) == ["a + b + c + d + e + f is 15"] and findings(tab) == []
-  subtract(tab, monday)
+  subtract(tab, monday_rigging)
   expect feet(tab) == ["a + b + c is 6"]
   expect findings(tab) == ["a is at most 6", "b is at most 6", "c is at most 6"]
   subtract(tab, "Birds on the crane on Monday")
@@ -113,14 +109,14 @@ test "two sums squeeze a count, and follow an entry as it changes" {
   tab = open_tab("/")
   tab.click("Coast")
   entered = "Redstarts on the crane on Monday"
-  fill(tab, entered, "4")
+  type_in(tab, entered, "4")
   add(tab, "Birds on the crane on Monday")
   tab.click("Second sum")
   add(tab, "More yellow warblers than redstarts on the crane on Monday")
   expect feet(tab) == ["a + b is 5", "a is at least 5"]
   expect findings(tab)
     == ["a is 5", "Yellow warblers on the crane on Monday", "Enter 5", "b is at most 5"]
-  fill(tab, entered, "3")
+  type_in(tab, entered, "3")
   expect findings(tab) == ["a is at least 4 and at most 6", "b is at most 6"]
   tab.press("5")
   expect feet(tab) == ["a + b is 4", "a is at least 6"] and findings(tab) == [contradiction]
@@ -128,8 +124,8 @@ test "two sums squeeze a count, and follow an entry as it changes" {
 
 test "half a bird rounds down to an offer of zero" {
   tab = open_tab("/")
-  fill(tab, first, "3")
-  add(tab, tuesday)
+  type_in(tab, first_box, "3")
+  add(tab, tuesday_rigging)
   subtract(tab, more_yellow)
   expect findings(tab) == ["a is 0", "Redstarts in the rigging on Tuesday", "Enter 0"]
   tab.click("Add")
@@ -139,31 +135,31 @@ test "half a bird rounds down to an offer of zero" {
 test "it works from a wrong entry without a warning, until no count is left" {
   tab = open_tab("/")
   wrong = "Redstarts on the crane on Monday"
-  fill(tab, wrong, "1")
+  type_in(tab, wrong, "1")
   add(tab, "Redstarts aboard on Monday")
   expect feet(tab) == ["a is 4"]
   expect findings(tab) == ["a is 4", "Redstarts on the cargo on Monday", "Enter 4"]
-  fill(tab, wrong, "6")
+  type_in(tab, wrong, "6")
   expect feet(tab) == ["a is −1"] and findings(tab) == [contradiction]
 }
 
 test "nothing on the grids changes until Enter is pressed, and then only that box's entry" {
   tab = open_tab("/")
-  fill(tab, "Birds on the crane on Monday", "12")
+  type_in(tab, "Birds on the crane on Monday", "12")
   tab.click("Notes")
-  fill(tab, first, "25")
+  type_in(tab, first_box, "25")
   tab.press("h")
   for _ in 0..8 {
-    subtract(tab, monday)
-    expect findings(tab) == ["a is 3", first, "Enter 3"]
+    subtract(tab, monday_rigging)
+    expect findings(tab) == ["a is 3", first_box, "Enter 3"]
   }
 
-  expect grid(tab, 1) == [". . 4 .", "4 . . 9", "7 . 12 ."] and notes(tab, first) == ["2", "5"]
+  expect grid(tab, 1) == [". . 4 .", "4 . . 9", "7 . 12 ."] and notes(tab, first_box) == ["2", "5"]
   expect tab.count(css(".hint .nudge")) == 1
   tab.click("Enter 3")
   expect grid(tab, 1) == ["3 . 4 .", "4 . . 9", "7 . 12 ."] and tab.count(css(".entry")) == 1
-  for label in [first, "Erase"] { tab.click(label) }
-  expect notes(tab, first) == ["2", "5"] and feet(tab) == ["−8a is −24"]
+  for label in [first_box, "Erase"] { tab.click(label) }
+  expect notes(tab, first_box) == ["2", "5"] and feet(tab) == ["−8a is −24"]
 }
 
 test "a voyage with fewer boxes can follow one whose slate has limits" {
@@ -185,7 +181,7 @@ test "only a phone has the slate's first offer by the foot, and the next one tak
   expect tab.texts(by_foot) == []
   tab.resize(390, 800)
   expect tab.texts(by_foot) == ["Ceruleans on the cargo on Tuesday", "Enter 3"]
-  fill(tab, "Ceruleans in the rigging on Wednesday", "5")
+  type_in(tab, "Ceruleans in the rigging on Wednesday", "5")
   expect tab.count(css(".findings button")) == 3
   tab.click(css(".slate-bar .offer button"))
   expect tab.texts(by_foot) == ["Ceruleans on the cargo on Wednesday", "Enter 0"]

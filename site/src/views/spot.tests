@@ -1,5 +1,5 @@
 import test_tabs { BrowserTab, css, open_tab }
-import ../helpers { fill, grid }
+import ../helpers/playing { go_to_voyage, grid, type_in }
 
 with test_tabs
 
@@ -19,33 +19,31 @@ fn read_total(tab: BrowserTab) -> (Text, Text, Text) {
 test "a total says what's left, and then whether it matches" {
   tab = open_tab("/")
   expect read_total(tab) == ("open", "5", "The cook counted 9. That leaves 5 for 2 blanks.")
-  fill(tab, "Redstarts on the cargo on Monday", "7")
+  type_in(tab, "Redstarts on the cargo on Monday", "7")
   expect read_total(tab) == ("broken", "", "The cook counted 9. You have 2 too many.")
-  fill(tab, "Redstarts on the cargo on Monday", "2")
+  type_in(tab, "Redstarts on the cargo on Monday", "2")
   expect read_total(tab) == ("open", "3", "The cook counted 9. That leaves 3 for 1 blank.")
-  fill(tab, "Redstarts on the crane on Monday", "2")
+  type_in(tab, "Redstarts on the crane on Monday", "2")
   expect read_total(tab) == ("broken", "", "The cook counted 9. You have 1 too few.")
   expect tab.count(css(".spot.broken")) == 1
-  fill(tab, "Redstarts on the crane on Monday", "3")
+  type_in(tab, "Redstarts on the crane on Monday", "3")
   expect read_total(tab) == ("met", "", "The cook counted 9. Your counts match.")
 }
 
 test "a missing total adds up the player's counts, but never replaces a jotting" {
   tab = open_tab("/")
-  fill(tab, "Birds on the crane on Monday", "12")
-  fill(tab, "Yellow warblers in the rigging on Monday", "1")
-  fill(tab, "Redstarts on the crane on Monday", "2")
+  type_in(tab, "Birds on the crane on Monday", "12")
+  type_in(tab, "Yellow warblers in the rigging on Monday", "1")
+  type_in(tab, "Redstarts on the crane on Monday", "2")
   expect grid(tab, 1) == ["1 . 4 .", "4 . 2 9", "7 . 12 ."]
-  fill(tab, "Yellow warblers on the cargo on Monday", "3")
+  type_in(tab, "Yellow warblers on the cargo on Monday", "3")
   expect grid(tab, 1) == ["1 3 4 8", "4 . 2 9", "7 . 12 ."]
 }
 
 test "a missing total of over a hundred birds can be jotted" {
   tab = open_tab("/")
-  tab.click("Gale")
-  tab.type("Voyage", "116")
-  tab.press("enter")
-  fill(tab, "Birds aboard over all days", "102")
+  go_to_voyage(tab, "Gale", "116")
+  type_in(tab, "Birds aboard over all days", "102")
   tab.reload()
   expect tab.texts(css(".jotting")) == ["102"]
 }

@@ -1,4 +1,5 @@
-import test_tabs { BrowserTab, css, open_blank_tab }
+// What a player does on the page, and reads from it.
+import test_tabs { BrowserTab, css, open_blank_tab, wait }
 
 pub data Screen { width: Int, height: Int, is_touch: Bool = false }
 
@@ -25,10 +26,13 @@ pub fn grid(tab: BrowserTab, number: Int) -> List<Text> {
 }
 
 // Selects a spot by its name, and types each of the digits.
-pub fn fill(tab: BrowserTab, name: Str, digits: Str) {
+pub fn type_in(tab: BrowserTab, name: Str, digits: Str) {
   tab.click(name)
   for digit in digits.chars { tab.press("{digit}") }
 }
+
+// Every entry on the grids, in the order that they're drawn.
+pub fn entries(tab: BrowserTab) -> List<Text> { tab.texts(css(".entry")) }
 
 pub fn notes(tab: BrowserTab, name: Str) -> List<Text> {
   tab.texts(css("[aria-label='{name}'] .notes i"))
@@ -45,6 +49,15 @@ pub fn hold(tab: BrowserTab, key: Str) {
   tab.key_down(key)
   for _ in 0..5 { tab.key_repeat(key) }
   tab.key_up(key)
+}
+
+// Waits until another click on the same button is a press of its own.
+pub fn outlast_double_click() { wait(500ms) }
+
+pub fn go_to_voyage(tab: BrowserTab, route: Str, number: Str) {
+  tab.click(route)
+  tab.type("Voyage", number)
+  tab.press("enter")
 }
 
 // The route and the number in the masthead, such as "Harbor 1".
