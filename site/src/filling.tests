@@ -1,6 +1,7 @@
 import test_tabs { BrowserTab, css, open_tab }
 import ./helpers/names { first_box, more_yellow }
 import ./helpers/playing { add, feet, hold, notes, pick, type_in }
+import ./helpers/tabs { save_of, work_unheard }
 
 with test_tabs
 
@@ -46,9 +47,9 @@ test "a press that fills nothing is no step of Undo, and Fill can end the voyage
   }
 
   expect tab.is_visible("Land ho! Every tally matches.") and tab.is_disabled("Fill")
-  (screen, saved) = (tab.screen(), tab.stored(:local, "warblers"))
+  (screen, saved) = (tab.screen(), save_of(tab))
   tab.press("f")
-  expect tab.screen() == screen and tab.stored(:local, "warblers") == saved
+  expect tab.screen() == screen and save_of(tab) == saved
 }
 
 test "a held F makes entries once, and keeps the notes, the selection, the grouping and Notes" {
@@ -132,9 +133,8 @@ test "a press that fills nothing leaves Redo alone" {
 }
 
 test "a tab that's behind doesn't fill over another's entry, and its Undo keeps that entry" {
-  (tab, other) = (open_tab("/"), open_tab("/", browser: "other"))
-  type_in(other, first_box, "6")
-  tab.store(:local, "warblers", other.stored(:local, "warblers"), is_heard: false)
+  tab = open_tab("/")
+  work_unheard(tab, other => type_in(other, first_box, "6"))
   tab.press("f")
   expect counts_in(tab, [first_box, also_filled]) == "6 1" and said(tab) == "Filled 1 box."
   tab.click("Undo")

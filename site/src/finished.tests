@@ -2,6 +2,7 @@
 import test_tabs { BrowserTab, css, open_tab, role }
 import ./helpers/names { first_box, missing_total, second_box }
 import ./helpers/playing { clear_sheet, finish_by_hints, grid, type_in }
+import ./helpers/tabs { save_of, work_unheard }
 
 with test_tabs
 
@@ -9,27 +10,18 @@ fn press_keys(tab: BrowserTab, keys: [Str]) {
   for key in keys { tab.press(key) }
 }
 
-// Follows the hints to the end of the voyage in another tab, and keeps the news from this one.
-fn finish_elsewhere(tab: BrowserTab) -> BrowserTab {
-  other = open_tab("/", browser: "other")
-  other.store(:local, "warblers", tab.stored(:local, "warblers"))
-  finish_by_hints(other)
-  tab.store(:local, "warblers", other.stored(:local, "warblers"), is_heard: false)
-  other
-}
-
 test "a tab that hasn't heard that the table is finished can't write on it" {
   set_time_limit(120s)
   tab = open_tab("/")
   type_in(tab, first_box, "3")
-  other = finish_elsewhere(tab)
+  other = work_unheard(tab, finish_by_hints)
   each(
     tab.press("9"),
     tab.press("backspace"),
     press_keys(tab, ["n", "2"]),
     type_in(tab, missing_total, "9"),
   )
-  other.store(:local, "warblers", tab.stored(:local, "warblers"))
+  other.store(:local, "warblers", save_of(tab))
   for either in [tab, other] {
     for _ in 0..2 {
       expect either.texts(css(".progress")) == ["Every tally matches"]
@@ -61,7 +53,7 @@ const attempts: List<(List<Text>, List<Text>)> = [
 ]
 
 fn expect_finished_as_it_was(tab: BrowserTab, other: BrowserTab) {
-  expect tab.stored(:local, "warblers") == other.stored(:local, "warblers")
+  expect save_of(tab) == save_of(other)
   expect tab.texts(css(".progress")) == ["Every tally matches"] and tab.is_disabled("Undo")
 }
 
@@ -70,7 +62,7 @@ test "whatever that tab tries, nothing is saved, and it shows the table finished
   tab = open_tab("/")
   type_in(tab, second_box, "1")
   for label in ["Redstarts aboard on Monday", "Add", first_box] { tab.click(label) }
-  other = finish_elsewhere(tab)
+  other = work_unheard(tab, finish_by_hints)
   (keys, buttons) = each(attempts)
   for key in keys { tab.press(key) }
   for button in buttons { tab.click(role(:button, button)) }
@@ -82,7 +74,7 @@ test "that's so for each button of a hint that was already open" {
   tab = open_tab("/")
   (keys, button) = each(("h", "Show the working"), ("hh", "Enter 3"), ("5h", "Erase it"))
   for key in keys.chars { tab.press("{key}") }
-  other = finish_elsewhere(tab)
+  other = work_unheard(tab, finish_by_hints)
   tab.click(button)
   expect_finished_as_it_was(tab, other)
 }

@@ -1,6 +1,7 @@
 import test_tabs { css, open_tab }
 import ./helpers/names { first_box }
 import ./helpers/playing { clear_sheet, grid, notes, type_in }
+import ./helpers/tabs { save_of }
 
 with test_tabs
 
@@ -81,23 +82,23 @@ test "no way of regrouping changes what's saved, with Notes on or off, whatever 
   tab.click("Notes")
   type_in(tab, noted, "35")
   if each(false, true) { tab.click("Notes") }
-  saved = tab.stored(:local, "warblers") else panic("nothing was saved")
+  saved = save_of(tab)
 
   for spot in [entered, noted, jotted, first_box] {
     tab.click(spot)
     for (way, title) in [("g", "Yellow"), ("g", "Rigging"), ("g", "Monday")] {
       tab.press(way)
-      expect tab.texts(css("caption"))[0] == title and tab.stored(:local, "warblers") == saved
+      expect tab.texts(css("caption"))[0] == title and save_of(tab) == saved
     }
 
     for (way, title) in [("By perch", "Rigging"), ("By species", "Yellow"), ("By day", "Monday")] {
       tab.click(way)
-      expect tab.texts(css("caption"))[0] == title and tab.stored(:local, "warblers") == saved
+      expect tab.texts(css("caption"))[0] == title and save_of(tab) == saved
     }
 
     for (way, title) in [("end", "Rigging"), ("left", "Yellow"), ("home", "Monday")] {
       tab.press(way)
-      expect tab.texts(css("caption"))[0] == title and tab.stored(:local, "warblers") == saved
+      expect tab.texts(css("caption"))[0] == title and save_of(tab) == saved
     }
   }
 }

@@ -1,7 +1,8 @@
 // Which digits join the figure that's jotted on a missing total, and which start a new one.
 import test_tabs { BrowserTab, css, open_tab }
-import ./helpers/names { first_box, missing_total, more_yellow }
-import ./helpers/playing { clear_sheet, go_to_voyage, pick, type_in }
+import ./helpers/names { first_box, missing_total, monday_rigging, more_yellow }
+import ./helpers/playing { add, clear_sheet, go_to_voyage, pick, type_in }
+import ./helpers/tabs { work_unheard }
 
 with test_tabs
 
@@ -112,19 +113,14 @@ fn interrupt(tab: BrowserTab, interruption: Interruption) {
       type_in(other, first_box, "3")
       other.click("Undo")
     }
-    :unheard_tab => {
-      other = open_tab("/", browser: "other")
-      other.store(:local, "warblers", tab.stored(:local, "warblers"))
-      type_in(other, first_box, "3")
-      tab.store(:local, "warblers", other.stored(:local, "warblers"), is_heard: false)
-    }
+    :unheard_tab => work_unheard(tab, other => type_in(other, first_box, "3"))
   }
 }
 
 test "a digit starts a new figure after a reload, a pick or any other change to the sheet" {
   set_time_limit(120s)
   tab = open_tab("/")
-  for label in ["Birds in the rigging on Monday", "Add"] { tab.click(label) }
+  add(tab, monday_rigging)
   type_in(tab, missing_total, "1")
   interrupt(tab, each(Interruption.all))
   expect jotting(tab) == "1"
@@ -166,12 +162,10 @@ test "a press of Fill that fills nothing doesn't end the figure" {
 }
 
 test "a figure ends even if one press both hears of another tab's change and reverses it" {
-  (tab, other) = (open_tab("/"), open_tab("/", browser: "other"))
-  for label in ["Birds in the rigging on Monday", "Add"] { tab.click(label) }
+  tab = open_tab("/")
+  add(tab, monday_rigging)
   type_in(tab, missing_total, "1")
-  other.store(:local, "warblers", tab.stored(:local, "warblers"))
-  for label in ["Birds in the rigging on Monday", "Add"] { other.click(label) }
-  tab.store(:local, "warblers", other.stored(:local, "warblers"), is_heard: false)
+  work_unheard(tab, other => add(other, monday_rigging))
   tab.click("Remove line 1")
   tab.press("2")
   expect jotting(tab) == "2"

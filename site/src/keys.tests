@@ -1,6 +1,7 @@
 import test_tabs { BrowserTab, css, open_tab }
 import ./helpers/names { first_box }
 import ./helpers/playing { grid, hold, notes, strike, type_in }
+import ./helpers/tabs { save_of }
 
 with test_tabs
 
@@ -38,7 +39,7 @@ fn expect_same_as_one_press(held: BrowserTab, pressed: BrowserTab, key: Str) {
   for _ in 0..2 {
     held.key_repeat(key)
     expect held.screen() == pressed.screen()
-    expect held.stored(:local, "warblers") == pressed.stored(:local, "warblers")
+    expect save_of(held) == save_of(pressed)
   }
 }
 

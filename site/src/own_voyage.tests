@@ -2,6 +2,7 @@
 import test_tabs { css, open_blank_tab, open_tab }
 import ./helpers/names { first_box, second_box }
 import ./helpers/playing { entries, grid, notes, type_in, voyage_of }
+import ./helpers/tabs { work_unheard }
 
 with test_tabs
 
@@ -42,11 +43,12 @@ test "a route's button goes to its last chosen voyage, unless the tab is already
 }
 
 test "a tab that's behind on another voyage keeps its Undo, and finds the latest choice" {
-  (tab, other) = (open_tab("/"), open_tab("/", browser: "other"))
+  tab = open_tab("/")
   type_in(tab, first_box, "34")
-  other.store(:local, "warblers", tab.stored(:local, "warblers"))
-  for label in ["Coast", "Next voyage", "7"] { other.click(label) }
-  tab.store(:local, "warblers", other.stored(:local, "warblers"), is_heard: false)
+  work_unheard(tab, other => {
+    for label in ["Coast", "Next voyage", "7"] { other.click(label) }
+  })
+
   if each(true, false) {
     tab.click("Undo")
     expect entries(tab) == ["3"] and tab.is_enabled("Undo") and tab.is_enabled("Redo")

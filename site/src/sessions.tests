@@ -1,7 +1,8 @@
 // Plays at random on three voyages, and compares the page with a plain model after every move.
 import random
 import test_tabs { BrowserTab, css, open_tab }
-import ./helpers/playing { clear_sheet, go_to_voyage, notes, strike, voyage_of }
+import ./helpers/playing { clear_sheet, go_to_voyage, notes, strike, type_in, voyage_of }
+import ./helpers/tabs { work_unheard }
 import ./rules/crew { name_of }
 import ./rules/plain_fill { plain_fill }
 import ./rules/table { Cell }
@@ -317,15 +318,13 @@ test "two tabs that take turns at random each agree with their own model" {
 }
 
 test "a tab that hasn't yet heard of another's work on a different voyage doesn't lose it" {
-  other = open_tab("/", browser: "other")
-  sail(other, 1)
-  other.click(spots[0])
-  other.press("7")
-
   tab = open_tab("/")
-  tab.store(:local, "warblers", other.stored(:local, "warblers"), is_heard: false)
-  tab.click(spots[1])
-  tab.press("2")
+  work_unheard(tab, other => {
+    sail(other, 1)
+    type_in(other, spots[0], "7")
+  })
+
+  type_in(tab, spots[1], "2")
 
   tab.reload()
   sail(tab, 0)

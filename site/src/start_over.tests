@@ -2,6 +2,7 @@
 import test_tabs { BrowserTab, css, open_tab, role }
 import ./helpers/names { first_box, second_box }
 import ./helpers/playing { clear_sheet, entries, hold, type_in, voyage_of }
+import ./helpers/tabs { work_unheard }
 
 with test_tabs
 
@@ -78,11 +79,10 @@ test "a note or a jotting in another tab closes it too" {
 }
 
 test "work that the tab hasn't heard of by the time that the player agrees isn't cleared" {
-  (tab, other) = (open_tab("/"), open_tab("/", browser: "other"))
-  for writer in [tab, other] { type_in(writer, first_box, "3") }
+  tab = open_tab("/")
+  type_in(tab, first_box, "3")
   tab.click("Start over")
-  type_in(other, second_box, "2")
-  tab.store(:local, "warblers", other.stored(:local, "warblers"), is_heard: false)
+  work_unheard(tab, other => type_in(other, second_box, "2"))
   tab.click("Clear the sheet")
   expect entries(tab) == ["3", "2"] and tab.is_disabled("Undo")
 }

@@ -2,6 +2,7 @@
 import test_tabs { BrowserTab, css, open_blank_tab, open_tab, wait }
 import ./helpers/names { first_box, monday_rigging, more_yellow, tuesday_rigging }
 import ./helpers/playing { add, clear_sheet, feet, hold, notes, pick, strike, subtract, type_in }
+import ./helpers/tabs { save_of, work_unheard }
 
 with test_tabs
 
@@ -54,7 +55,7 @@ test "a count, a photograph and a missing total are each refused, with the reaso
   tab = open_tab("/")
   type_in(tab, "Birds on the crane on Monday", "4")
   type_in(tab, "Redstarts on the cargo on Monday", "2")
-  saved = tab.stored(:local, "warblers")
+  saved = save_of(tab)
   for (name, reason) in [
     (first_box, "A count can't"),
     ("Redstarts in the rigging on Monday", "A photograph can't"),
@@ -65,7 +66,7 @@ test "a count, a photograph and a missing total are each refused, with the reaso
     pick(tab, name)
     expect reason_shown(tab) == ""
     tab.click("Add")
-    expect reason_shown(tab).starts_with(reason) and tab.stored(:local, "warblers") == saved
+    expect reason_shown(tab).starts_with(reason) and save_of(tab) == saved
   }
 
   tab.click("Undo")
@@ -101,19 +102,21 @@ test "the sums are saved with their voyage, shared by tabs, and cleared by Start
 }
 
 test "a tab that's behind adds to the newest sum, or says why it can't" {
-  (tab, other) = (open_tab("/"), open_tab("/", browser: "other"))
+  tab = open_tab("/")
   type_in(tab, "Redstarts on the cargo on Monday", "2")
   lines = each(7, 8)
-  pick(other, monday_rigging)
-  for _ in 0..lines { strike(other, "+") }
   pick(tab, monday_rigging)
-  tab.store(:local, "warblers", other.stored(:local, "warblers"), is_heard: false)
+  ahead = work_unheard(tab, other => {
+    pick(other, monday_rigging)
+    for _ in 0..lines { strike(other, "+") }
+  })
+
   strike(tab, "+")
   expect feet(tab) == ["8a is 24"] and (reason_shown(tab) != "") == (lines == 8)
 
   // Undo can't go back past the other tab's work.
   for _ in 0..2 { tab.press("control+z") }
-  expect tab.stored(:local, "warblers") == other.stored(:local, "warblers")
+  expect save_of(tab) == save_of(ahead)
 }
 
 // The page wrote this before it had a slate.
@@ -135,6 +138,6 @@ test "a save from before the slate opens with its work, an empty slate and no no
 test "a saved line that isn't one of the voyage's tallies is ignored" {
   tab = open_tab("/")
   add(tab, monday_rigging)
-  tab.store(:local, "warblers", tab.stored(:local, "warblers")?.replace(",7]", ",8]"))
+  tab.store(:local, "warblers", save_of(tab).replace(",7]", ",8]"))
   expect feet(tab) == [] and tab.is_enabled("Start over")
 }

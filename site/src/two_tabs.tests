@@ -2,16 +2,17 @@
 import test_tabs { BrowserTab, open_tab }
 import ./helpers/names { first_box, missing_total, second_box, third_box }
 import ./helpers/playing { clear_sheet, grid, outlast_double_click, type_in }
+import ./helpers/tabs { save_of, work_unheard }
 
 with test_tabs
 
 test "a count that's typed in a tab that's behind joins those from the other tab" {
-  other = open_tab("/", browser: "other")
-  type_in(other, second_box, "2")
-  type_in(other, third_box, "3")
-
   tab = open_tab("/")
-  tab.store(:local, "warblers", other.stored(:local, "warblers"), is_heard: false)
+  work_unheard(tab, other => {
+    type_in(other, second_box, "2")
+    type_in(other, third_box, "3")
+  })
+
   type_in(tab, first_box, "3")
   expect grid(tab, 1) == ["3 . 4 .", "4 2 3 9", "7 . 7 ."]
 }
@@ -25,24 +26,21 @@ fn write_notes(tab: BrowserTab, name: Str, digits: Str) {
 // Returns a tab that has something to undo and to redo, and another that has since made one change
 // of each kind. The first hasn't heard of those.
 fn fall_behind() -> (BrowserTab, BrowserTab) {
-  (behind, ahead) = (open_tab("/"), open_tab("/", browser: "other"))
+  behind = open_tab("/")
   type_in(behind, second_box, "2")
   type_in(behind, "Redstarts on the cargo on Tuesday", "1")
   type_in(behind, third_box, "8")
   behind.click("Undo")
 
-  ahead.store(:local, "warblers", saved(behind))
-  ahead.click("Redstarts on the cargo on Tuesday")
-  ahead.click("Erase")
-  type_in(ahead, "Yellow warblers on the cargo on Tuesday", "2")
-  write_notes(ahead, third_box, "35")
-  type_in(ahead, missing_total, "1")
-  behind.store(:local, "warblers", saved(ahead), is_heard: false)
-  (behind, ahead)
-}
+  ahead = work_unheard(behind, other => {
+    other.click("Redstarts on the cargo on Tuesday")
+    other.click("Erase")
+    type_in(other, "Yellow warblers on the cargo on Tuesday", "2")
+    write_notes(other, third_box, "35")
+    type_in(other, missing_total, "1")
+  })
 
-fn saved(tab: BrowserTab) -> Text {
-  tab.stored(:local, "warblers") else panic("nothing was saved")
+  (behind, ahead)
 }
 
 type Writing = entry | note | jotting | erasure | hint
@@ -67,18 +65,18 @@ test "whatever is written in a tab that's behind, it's as if that tab had been u
     }
   }
 
-  expect saved(behind) == saved(ahead)
+  expect save_of(behind) == save_of(ahead)
 
   // Undo takes back just that, and never goes to a sheet from before the other tab's work.
   for _ in 0..3 { behind.press("control+z") }
   ahead.press("control+z")
-  expect saved(behind) == saved(ahead)
+  expect save_of(behind) == save_of(ahead)
 }
 
 test "a tab that's behind can't replace a sheet that it hasn't shown, and catches up instead" {
   set_time_limit(120s)
   (behind, ahead) = fall_behind()
   each(behind.click("Undo"), behind.click("Redo"), clear_sheet(behind))
-  expect saved(behind) == saved(ahead) and grid(behind, 2) == grid(ahead, 2)
+  expect save_of(behind) == save_of(ahead) and grid(behind, 2) == grid(ahead, 2)
   expect behind.is_disabled("Undo") and behind.is_disabled("Redo")
 }

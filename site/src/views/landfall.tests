@@ -2,13 +2,14 @@ import test_tabs { BrowserTab, css, open_tab }
 import ../helpers/playing {
   add, feet, finish_by_hints, go_to_voyage, grid, outlast_double_click, strike, type_in, voyage_of,
 }
+import ../helpers/tabs { save_of, work_unheard }
 
 with test_tabs
 
 const last = "Redstarts on the crane on Tuesday"
 
 // These were worked out by hand from the first voyage's tallies.
-fn fill_all_but_last(tab: BrowserTab) {
+fn enter_all_but_last(tab: BrowserTab) {
   type_in(tab, "Yellow warblers in the rigging on Monday", "3")
   type_in(tab, "Yellow warblers on the cargo on Monday", "4")
   type_in(tab, "Redstarts on the cargo on Monday", "2")
@@ -23,7 +24,7 @@ fn fill_all_but_last(tab: BrowserTab) {
 test "the voyage ends when every tally matches, and not when the grids are merely full" {
   tab = open_tab("/")
   expect tab.texts(css(".progress")) == ["2 of 12 counts settled"]
-  fill_all_but_last(tab)
+  enter_all_but_last(tab)
   expect tab.texts(css(".progress")) == ["11 of 12 counts settled"]
   type_in(tab, last, "2")
   expect tab.texts(css(".progress")) == ["4 tallies don't match"]
@@ -37,7 +38,7 @@ test "the voyage ends when every tally matches, and not when the grids are merel
 
 test "a table that fits every total but not the comparison isn't the answer" {
   tab = open_tab("/")
-  fill_all_but_last(tab)
+  enter_all_but_last(tab)
   type_in(tab, "Yellow warblers in the rigging on Tuesday", "2")
   type_in(tab, "Yellow warblers on the cargo on Tuesday", "3")
   type_in(tab, "Redstarts in the rigging on Tuesday", "1")
@@ -49,7 +50,7 @@ test "a table that fits every total but not the comparison isn't the answer" {
 
 test "a finished table is safe from a stray key, and stays finished" {
   tab = open_tab("/")
-  fill_all_but_last(tab)
+  enter_all_but_last(tab)
   type_in(tab, last, "17")
   for key in ["backspace", "h"] { tab.press(key) }
   expect grid(tab, 2)[1] == "0 1 1 2" and tab.is_disabled("Hint")
@@ -63,12 +64,12 @@ test "a finished table is safe from a stray key, and stays finished" {
 test "a finished table's slate is locked, until Undo reopens the table" {
   tab = open_tab("/")
   add(tab, "Birds on the crane on Tuesday")
-  fill_all_but_last(tab)
+  enter_all_but_last(tab)
   tab.click("Enter 1")
-  saved = tab.stored(:local, "warblers")
+  saved = save_of(tab)
   tab.click("Birds on the crane on Tuesday")
   for key in ["+", "-", "-"] { strike(tab, key) }
-  expect feet(tab) == ["Nothing is blank in this sum."] and tab.stored(:local, "warblers") == saved
+  expect feet(tab) == ["Nothing is blank in this sum."] and save_of(tab) == saved
   for label in ["Add", "Subtract", "Remove line 1", "Wipe the slate"] {
     expect tab.is_disabled(label)
   }
@@ -78,13 +79,15 @@ test "a finished table's slate is locked, until Undo reopens the table" {
 }
 
 test "it's locked in a tab that hasn't yet heard that the table is finished" {
-  (tab, other) = (open_tab("/"), open_tab("/", browser: "other"))
-  for either in [tab, other] { add(either, "Birds on the crane on Tuesday") }
-  fill_all_but_last(other)
-  other.click("Enter 1")
-  tab.store(:local, "warblers", other.stored(:local, "warblers"), is_heard: false)
+  tab = open_tab("/")
+  add(tab, "Birds on the crane on Tuesday")
+  ahead = work_unheard(tab, other => {
+    enter_all_but_last(other)
+    other.click("Enter 1")
+  })
+
   tab.click(each("Subtract", "Remove line 1", "Wipe the slate"))
-  expect tab.stored(:local, "warblers") == other.stored(:local, "warblers")
+  expect save_of(tab) == save_of(ahead)
   expect tab.count(css(".landfall")) == 1
 }
 

@@ -1,6 +1,7 @@
 import test_tabs { BrowserTab, css, open_tab }
 import ../helpers/names { first_box, monday_rigging, more_yellow, tuesday_rigging }
 import ../helpers/playing { add, feet, grid, notes, subtract, type_in }
+import ../helpers/tabs { work_unheard }
 
 with test_tabs
 
@@ -52,10 +53,9 @@ test "any line can be removed, and that and a wipe are each one step of Undo" {
 }
 
 test "a tab that's behind doesn't wipe lines that it hasn't shown" {
-  (tab, other) = (open_tab("/"), open_tab("/", browser: "other"))
-  for either in [tab, other] { add(either, monday_rigging) }
-  other.click("Add")
-  tab.store(:local, "warblers", other.stored(:local, "warblers"), is_heard: false)
+  tab = open_tab("/")
+  add(tab, monday_rigging)
+  work_unheard(tab, other => add(other, monday_rigging))
   tab.click("Wipe the slate")
   expect feet(tab) == ["2a is 6"] and tab.is_disabled("Undo")
 }
