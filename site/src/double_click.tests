@@ -1,7 +1,8 @@
 // A double click or tap is one press, on a hint's buttons and on the slate's.
 import test_tabs { BrowserTab, css, open_tab, wait }
 import ./helpers/names { first_box }
-import ./helpers/playing { Screen, add, entries, feet, open_on, type_in }
+import ./helpers/playing { add, add_second_sum, entries, feet, type_in }
+import ./helpers/windows { Screen, open_on }
 
 with test_tabs
 
@@ -106,8 +107,7 @@ test "a double click on a phone's offer doesn't also take the offer that comes n
   tab = open_on(Screen { width: 390, height: 800 })
   tab.click("Gale")
   add(tab, "Ceruleans aboard on Wednesday")
-  tab.click("Second sum")
-  add(tab, "Ceruleans aboard on Tuesday")
+  add_second_sum(tab)
   type_in(tab, "Ceruleans in the rigging on Wednesday", "5")
   tab.double_click(css(".slate-bar button", text: "Enter 3"))
   expect tab.texts(css("[aria-label='Ceruleans on the cargo on Tuesday'] .entry")) == ["3"]

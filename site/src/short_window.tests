@@ -1,20 +1,13 @@
 // The puzzle can be played in a window as small as 320 by 225.
 import test_tabs { BrowserTab, css, wait }
 import ./helpers/names { first_box }
-import ./helpers/playing { Screen, add, feet, grid, open_on }
+import ./helpers/playing { add, add_second_sum, feet, grid, start_long_sum }
+import ./helpers/windows { Screen, is_seen_whole, open_on }
 
 with test_tabs
 
 const zoomed_laptop = Screen { width: 320, height: 225 }
 const phone_on_its_side = Screen { width: 568, height: 270, is_touch: true }
-
-// All of it is in the window, and none of it is under the keypad or the slate's bar.
-fn is_seen_whole(tab: BrowserTab, target: Str, screen: Screen) -> Bool {
-  box = tab.bounding_box(target)
-  box.y >= -1.0
-    and box.y + box.height <= F64(screen.height) + 1.0
-    and not tab.bounding_box(css(".desk")).overlaps(box)
-}
 
 fn scroll_to(tab: BrowserTab, target: Str) {
   tab.scroll_by(css("body"), 0.0, tab.bounding_box(target).y)
@@ -33,13 +26,13 @@ test "in a short window, a grid can be seen whole and written in, and the button
   (tab, monday) = (open_on(screen), css(".grid:nth-of-type(1)"))
   wait(1s)
   scroll_to(tab, monday)
-  expect is_seen_whole(tab, monday, screen)
+  expect is_seen_whole(tab, monday, screen.height)
   for target in [first_box, css(".digit", text: "3")] { press(tab, target, screen) }
 
   expect grid(tab, 1)[0] == "3 . 4 ."
   for key in ["down", "down"] { tab.press(key) }
   expect tab.name_of(css(".spot.selected")) == "Birds in the rigging on Monday"
-  expect is_seen_whole(tab, css(".spot.selected"), screen)
+  expect is_seen_whole(tab, css(".spot.selected"), screen.height)
   for label in ["Undo", "Add", "Hint"] { press(tab, label, screen) }
   expect grid(tab, 1)[0] == ". . 4 ." and feet(tab) == ["a is 3"] and tab.count(css(".hint")) == 1
 }
@@ -48,9 +41,9 @@ test "an arrow key brings the selected box back into view, even at the edge of t
   tab = open_on(zoomed_laptop)
   tab.click(first_box)
   scroll_to(tab, css(".desk"))
-  expect not is_seen_whole(tab, css(".spot.selected"), zoomed_laptop)
+  expect not is_seen_whole(tab, css(".spot.selected"), zoomed_laptop.height)
   tab.press(each("up", "left", "down", "right"))
-  expect is_seen_whole(tab, css(".spot.selected"), zoomed_laptop)
+  expect is_seen_whole(tab, css(".spot.selected"), zoomed_laptop.height)
 }
 
 test "on the largest table, every spot, comparison and button can be pressed there" {
@@ -88,15 +81,11 @@ test "on the largest table, every spot, comparison and button can be pressed the
 }
 
 // The slate's bar is at its tallest, with a foot of 28 letters, an offer and a refusal.
-fn busy_gale(is_touch: Bool) -> BrowserTab {
+fn open_with_tallest_bar(is_touch: Bool) -> BrowserTab {
   tab = open_on(Screen { width: 1280, height: 800, is_touch })
-  tab.click("Gale")
-  tab.click("Second sum")
-  add(tab, "Ceruleans aboard on Tuesday")
+  start_long_sum(tab)
+  add_second_sum(tab)
   tab.click("First sum")
-  add(tab, "More redstarts than blackpolls aboard over all days")
-  add(tab, "More redstarts than ceruleans aboard over all days")
-  for day in ["Monday", "Wednesday"] { add(tab, "Yellow warblers aboard on {day}") }
   add(tab, "Birds aboard over all days")
   tab
 }
@@ -107,12 +96,12 @@ const widths = [320, 390, 568, 735, 740, 1020, 1030, 1280]
 test "a grid that fits the window can be seen whole, whatever the window's size" {
   set_time_limit(480s)
   is_touch = each(false, true)
-  (tab, monday) = (busy_gale(is_touch), css(".grid:nth-of-type(1)"))
+  (tab, monday) = (open_with_tallest_bar(is_touch), css(".grid:nth-of-type(1)"))
   for width in widths {
     for height in 300..=680 by 20 {
       tab.resize(width, height)
       scroll_to(tab, monday)
-      expect is_seen_whole(tab, monday, Screen { width, height })
+      expect is_seen_whole(tab, monday, height)
     }
   }
 }
@@ -120,14 +109,14 @@ test "a grid that fits the window can be seen whole, whatever the window's size"
 test "the arrow keys keep the selected box in view, whatever the window's size" {
   set_time_limit(480s)
   is_touch = each(false, true)
-  tab = busy_gale(is_touch)
+  tab = open_with_tallest_bar(is_touch)
   for width in widths {
     for height in [225, 480, 560, 640] {
       tab.resize(width, height)
       tab.focus("Blackpolls on the crane on Tuesday")
       for key in ["down", "right", "right", "up", "up", "up", "up", "left", "left"] {
         tab.press(key)
-        expect is_seen_whole(tab, css(".spot.selected"), Screen { width, height })
+        expect is_seen_whole(tab, css(".spot.selected"), height)
       }
     }
   }

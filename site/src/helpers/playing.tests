@@ -1,16 +1,5 @@
 // What a player does on the page, and reads from it.
-import test_tabs { BrowserTab, css, open_blank_tab, wait }
-
-pub data Screen { width: Int, height: Int, is_touch: Bool = false }
-
-pub fn open_on(screen: Screen, browser: Str = "tab") -> BrowserTab {
-  tab = open_blank_tab(browser: browser)
-  if screen.is_touch { tab.add_touch_screen() }
-  tab.resize(screen.width, screen.height)
-  tab.visit("/")
-  tab.set_frame_rate(4)
-  tab
-}
+import test_tabs { BrowserTab, css, wait }
 
 // Reads one of the grids, a row at a time, with a dot for each spot that has no figure.
 pub fn grid(tab: BrowserTab, number: Int) -> List<Text> {
@@ -82,6 +71,20 @@ pub fn add(tab: BrowserTab, name: Str) {
 pub fn subtract(tab: BrowserTab, name: Str) {
   pick(tab, name)
   tab.click("Subtract")
+}
+
+// Opens Gale 1, and fills the first sum so that its foot has 28 letters.
+pub fn start_long_sum(tab: BrowserTab) {
+  tab.click("Gale")
+  add(tab, "More redstarts than blackpolls aboard over all days")
+  add(tab, "More redstarts than ceruleans aboard over all days")
+  for day in ["Monday", "Wednesday"] { add(tab, "Yellow warblers aboard on {day}") }
+}
+
+// On Gale 1, this has the second sum offer 3 for Ceruleans on the cargo on Tuesday.
+pub fn add_second_sum(tab: BrowserTab) {
+  tab.click("Second sum")
+  add(tab, "Ceruleans aboard on Tuesday")
 }
 
 // The foot of each sum on the slate that has any lines.

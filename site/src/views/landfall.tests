@@ -1,7 +1,5 @@
 import test_tabs { BrowserTab, css, open_tab }
-import ../helpers/playing {
-  add, feet, finish_by_hints, go_to_voyage, grid, outlast_double_click, strike, type_in, voyage_of,
-}
+import ../helpers/playing { add, feet, finish_by_hints, go_to_voyage, grid, outlast_double_click, strike, type_in, voyage_of }
 import ../helpers/tabs { save_of, work_unheard }
 
 with test_tabs

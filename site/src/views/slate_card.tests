@@ -1,6 +1,8 @@
 import test_tabs { BrowserTab, css, open_tab }
 import ../helpers/names { first_box, monday_rigging, more_yellow, tuesday_rigging }
-import ../helpers/playing { add, feet, grid, notes, subtract, type_in }
+import ../helpers/playing {
+  add, add_second_sum, feet, grid, notes, start_long_sum, subtract, type_in,
+}
 import ../helpers/tabs { work_unheard }
 
 with test_tabs
@@ -63,10 +65,7 @@ test "a tab that's behind doesn't wipe lines that it hasn't shown" {
 test "the letters stay with their birds in every grouping, and go on past z" {
   set_time_limit(120s)
   tab = open_tab("/")
-  tab.click("Gale")
-  add(tab, "More redstarts than blackpolls aboard over all days")
-  add(tab, "More redstarts than ceruleans aboard over all days")
-  for day in ["Monday", "Wednesday"] { add(tab, "Yellow warblers aboard on {day}") }
+  start_long_sum(tab)
   expect feet(tab)[0].starts_with("a + b + c + 2d")
   expect feet(tab)[0].ends_with("− z − aa − ab is at least 22")
   for grouping in ["By species", "By perch", "By day"] {
@@ -176,8 +175,7 @@ test "only a phone has the slate's first offer by the foot, and the next one tak
   by_foot = css(".slate-bar .offer > *")
   tab.click("Gale")
   add(tab, "Ceruleans aboard on Wednesday")
-  tab.click("Second sum")
-  add(tab, "Ceruleans aboard on Tuesday")
+  add_second_sum(tab)
   expect tab.texts(by_foot) == []
   tab.resize(390, 800)
   expect tab.texts(by_foot) == ["Ceruleans on the cargo on Tuesday", "Enter 3"]
