@@ -1,5 +1,6 @@
 // A digit goes to the selected spot, so no other spot may have the focus and its ring.
 import test_tabs { css, open_tab }
+import ./helpers/names { first_box }
 
 with test_tabs
 
@@ -33,4 +34,13 @@ test "the cursor doesn't take the focus from another control" {
   control = each("Hint", "Next voyage", "Coast")
   tab.click(control)
   expect tab.is_focused(control)
+}
+
+test "a smaller table doesn't leave the cursor or a pressed comparison behind" {
+  tab = open_tab("/")
+  tab.click("Gale")
+  tab.click("Blackpolls on the crane on Wednesday")
+  tab.click(css("li:first-child .remark"))
+  tab.click("Harbor")
+  expect tab.texts(css(".caption strong")) == [first_box] and tab.count(css(".spot.lit")) == 0
 }

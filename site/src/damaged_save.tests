@@ -78,3 +78,10 @@ test "the notice is in the window, and covers no control" {
     expect not tab.bounding_boxes(css("input, button:not(.toasts *)")).any(it => it.overlaps(box))
   }
 }
+
+test "a logbook that can't be read gives a fresh start" {
+  tab = open_tab("/")
+  tab.store(:local, "warblers", `{"route":"harbor","numbers":[["harbor",-4]]}`)
+  tab.reload()
+  expect tab.value("Voyage") == "1"
+}

@@ -1,10 +1,71 @@
 // A finished table stays finished, even in a tab that hasn't heard that it is.
 import test_tabs { BrowserTab, css, open_tab, role }
-import ./helpers/names { first_box, missing_total, second_box }
-import ./helpers/playing { clear_sheet, finish_by_hints, grid, type_in }
+import ./helpers/names { first_box, last_box, missing_total, second_box }
+import ./helpers/playing {
+  add, clear_sheet, enter_all_but_last, feet, finish_by_hints, grid, strike, type_in,
+}
 import ./helpers/tabs { save_of, work_unheard }
 
 with test_tabs
+
+test "a finished table is safe from a stray key, and stays finished" {
+  tab = open_tab("/")
+  enter_all_but_last(tab)
+  type_in(tab, last_box, "17")
+  for key in ["backspace", "h"] { tab.press(key) }
+  expect grid(tab, 2)[1] == "0 1 1 2" and tab.is_disabled("Hint")
+  tab.click("Sail on")
+  expect tab.value("Voyage") == "2" and tab.count(css(".landfall")) == 0
+  tab.click("Previous voyage")
+  tab.click("Try a harder route")
+  expect tab.count(css(".spot.count")) == 18
+}
+
+test "a finished table's slate is locked, until Undo reopens the table" {
+  tab = open_tab("/")
+  add(tab, "Birds on the crane on Tuesday")
+  enter_all_but_last(tab)
+  tab.click("Enter 1")
+  saved = save_of(tab)
+  tab.click("Birds on the crane on Tuesday")
+  for key in ["+", "-", "-"] { strike(tab, key) }
+  expect feet(tab) == ["Nothing is blank in this sum."] and save_of(tab) == saved
+  for label in ["Add", "Subtract", "Remove line 1", "Wipe the slate"] {
+    expect tab.is_disabled(label)
+  }
+
+  for label in ["Undo", "Add"] { tab.click(label) }
+  expect feet(tab) == ["2a is 2"]
+}
+
+test "Start over reopens a finished table, and Undo brings it back locked" {
+  set_time_limit(120s)
+  tab = open_tab("/")
+  finish_by_hints(tab)
+  tab.reload()
+  expect tab.is_disabled("Undo")
+  clear_sheet(tab)
+  expect tab.texts(css(".progress")) == ["2 of 12 counts settled"]
+  tab.click("Undo")
+  expect tab.texts(css(".progress")) == ["Every tally matches"]
+  type_in(tab, first_box, "9")
+  expect grid(tab, 1)[0] == "3 4 4 11"
+  tab.click("Redo")
+  expect tab.texts(css(".progress")) == ["2 of 12 counts settled"]
+}
+
+test "the slate is locked in a tab that hasn't yet heard that the table is finished" {
+  tab = open_tab("/")
+  add(tab, "Birds on the crane on Tuesday")
+  ahead = work_unheard(tab, other => {
+    enter_all_but_last(other)
+    other.click("Enter 1")
+  })
+
+  tab.click(each("Subtract", "Remove line 1", "Wipe the slate"))
+  expect save_of(tab) == save_of(ahead)
+  expect tab.count(css(".landfall")) == 1
+}
 
 fn press_keys(tab: BrowserTab, keys: [Str]) {
   for key in keys { tab.press(key) }
@@ -77,20 +138,4 @@ test "that's so for each button of a hint that was already open" {
   other = work_unheard(tab, finish_by_hints)
   tab.click(button)
   expect_finished_as_it_was(tab, other)
-}
-
-test "Start over reopens a finished table, and Undo brings it back locked" {
-  set_time_limit(120s)
-  tab = open_tab("/")
-  finish_by_hints(tab)
-  tab.reload()
-  expect tab.is_disabled("Undo")
-  clear_sheet(tab)
-  expect tab.texts(css(".progress")) == ["2 of 12 counts settled"]
-  tab.click("Undo")
-  expect tab.texts(css(".progress")) == ["Every tally matches"]
-  type_in(tab, first_box, "9")
-  expect grid(tab, 1)[0] == "3 4 4 11"
-  tab.click("Redo")
-  expect tab.texts(css(".progress")) == ["2 of 12 counts settled"]
 }

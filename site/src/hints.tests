@@ -92,15 +92,6 @@ test "a hint outlasts a regrouping and a note, but not a new count or another vo
   expect tab.count(css(".hint")) == 0 and tab.count(css(".cited")) == 0
 }
 
-test "a hint that closes under the pointer leaves nothing lit" {
-  tab = open_tab("/")
-  tab.click("Hint")
-  tab.hover(css(".hint li"))
-  expect tab.count(css(".spot.lit")) == 2
-  tab.press("3")
-  expect tab.count(css(".spot.lit")) == 0
-}
-
 test "the focus goes with the cursor to a hint's box" {
   tab = open_tab("/")
   tab.click("Redstarts on the cargo on Tuesday")
@@ -170,4 +161,30 @@ test "that's so when another tab closes it too" {
   set_time_limit(120s)
   detour = each(Detour.entry, Detour.erasure, Detour.start_over)
   expect_hint_stays_closed(open_tab("/"), open_tab("/"), detour, each(1, 2))
+}
+
+// The signed figures in each column of a hint's working have to add up to the one at its foot.
+fn expect_working_adds_up(tab: BrowserTab) {
+  columns = tab.count(css(".working"))
+  expect columns > 0
+  for n in 1..=columns {
+    amounts = tab.texts(css(".working:nth-of-type({n}) .amount"))
+      .map(amount => amount.replace("−", "-").to_int() else panic("it's no number"))
+    expect amounts[..amounts.size - 1].sum() == amounts.last()
+  }
+}
+
+test "following the hints finishes a voyage on the hardest route" {
+  set_time_limit(120s)
+  tab = open_tab("/")
+  tab.click("Gale")
+  while not tab.is_disabled("Hint") {
+    tab.click("Hint")
+    tab.click("Show the working")
+    expect_working_adds_up(tab)
+    outlast_double_click()
+    tab.click(css(".hint .primary"))
+  }
+
+  expect tab.is_visible("Land ho! Every tally matches.")
 }

@@ -170,3 +170,11 @@ test "a figure ends even if one press both hears of another tab's change and rev
   tab.press("2")
   expect jotting(tab) == "2"
 }
+
+test "a missing total of over a hundred birds can be jotted" {
+  tab = open_tab("/")
+  go_to_voyage(tab, "Gale", "116")
+  type_in(tab, "Birds aboard over all days", "102")
+  tab.reload()
+  expect tab.texts(css(".jotting")) == ["102"]
+}

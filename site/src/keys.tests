@@ -91,3 +91,9 @@ test "typing in the voyage's number repeats" {
   hold(tab, "backspace")
   expect tab.value("Voyage") == "12"
 }
+
+test "a browser's own shortcut isn't taken for a count" {
+  tab = open_tab("/")
+  tab.press("control+1")
+  expect grid(tab, 1)[0] == ". . 4 ."
+}

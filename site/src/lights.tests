@@ -14,3 +14,12 @@ test "a line that a key takes from under the pointer leaves nothing lit" {
   tab.press(key)
   expect tab.count(css(line)) == 0 and tab.count(css(".spot.lit")) == 0
 }
+
+test "a hint that closes under the pointer leaves nothing lit" {
+  tab = open_tab("/")
+  tab.click("Hint")
+  tab.hover(css(".hint li"))
+  expect tab.count(css(".spot.lit")) == 2
+  tab.press("3")
+  expect tab.count(css(".spot.lit")) == 0
+}

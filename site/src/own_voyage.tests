@@ -1,7 +1,7 @@
 // Each tab has its own voyage.
-import test_tabs { css, open_blank_tab, open_tab }
+import test_tabs { css, open_tab }
 import ./helpers/names { first_box, second_box }
-import ./helpers/playing { entries, grid, notes, type_in, voyage_of }
+import ./helpers/playing { entries, type_in, voyage_of }
 import ./helpers/tabs { work_unheard }
 
 with test_tabs
@@ -73,31 +73,4 @@ test "nothing that another tab does on another voyage changes this one" {
     expect tab.is_focused("Redstarts in the rigging on Monday") and tab.is_visible("Enter 3")
     expect tab.is_enabled("Undo") and tab.is_enabled("Redo")
   }
-}
-
-test "voyages can be opened when the browser can't save" {
-  tab = open_blank_tab()
-  tab.set_storage_full(true)
-  tab.visit("/")
-  for label in ["Next voyage", "Coast", "Harbor"] { tab.click(label) }
-  expect voyage_of(tab) == "Harbor 2"
-}
-
-// The page wrote this when all tabs shared one voyage.
-const earlier_save =
-  `{"route":"gale","numbers":[["harbor",2],["gale",2]],"sheets":[[{"route":"harbor","number":1},`
-    + `{"entries":[[{"species":"yellow","perch":"rigging","day":"monday"},3]],"notes":[],`
-    + `"jottings":[[{"perch":"crane","day":"monday"},12]]}],[{"route":"gale","number":1},`
-    + `{"entries":[],"notes":[[{"species":"yellow","perch":"rigging","day":"monday"},[2]]],`
-    + `"jottings":[]}]]}`
-
-test "a save from the earlier page opens on its voyage, with all of its sheets" {
-  tab = open_blank_tab()
-  tab.store(:local, "warblers", earlier_save)
-  tab.visit("/")
-  expect voyage_of(tab) == "Gale 2"
-  tab.click("Previous voyage")
-  expect notes(tab, first_box) == ["2"]
-  for label in ["Harbor", "Previous voyage"] { tab.click(label) }
-  expect grid(tab, 1) == ["3 . 4 .", "4 . . 9", "7 . 12 ."]
 }

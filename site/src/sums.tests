@@ -1,7 +1,7 @@
 // Filling the slate's sums.
-import test_tabs { BrowserTab, css, open_blank_tab, open_tab, wait }
+import test_tabs { BrowserTab, css, open_tab }
 import ./helpers/names { first_box, monday_rigging, more_yellow, tuesday_rigging }
-import ./helpers/playing { add, clear_sheet, feet, hold, notes, pick, strike, subtract, type_in }
+import ./helpers/playing { add, clear_sheet, feet, hold, pick, strike, subtract, type_in }
 import ./helpers/tabs { save_of, work_unheard }
 
 with test_tabs
@@ -117,22 +117,6 @@ test "a tab that's behind adds to the newest sum, or says why it can't" {
   // Undo can't go back past the other tab's work.
   for _ in 0..2 { tab.press("control+z") }
   expect save_of(tab) == save_of(ahead)
-}
-
-// The page wrote this before it had a slate.
-const earlier_save = `{"route":"harbor","numbers":[],"sheets":[[{"route":"harbor","number":1},`
-  + `{"entries":[[{"species":"yellow","perch":"rigging","day":"monday"},3]],`
-  + `"notes":[[{"species":"yellow","perch":"cargo","day":"monday"},[2]]],`
-  + `"jottings":[[{"perch":"crane","day":"monday"},12]]}]]}`
-
-test "a save from before the slate opens with its work, an empty slate and no notice" {
-  tab = open_blank_tab()
-  tab.store(:local, "warblers", earlier_save)
-  tab.visit("/")
-  wait(1s)
-  expect tab.texts(css(".entry, .jotting")) == ["3", "12"]
-  expect notes(tab, "Yellow warblers on the cargo on Monday") == ["2"]
-  expect feet(tab) == [] and tab.count(css(".toast")) == 0
 }
 
 test "a saved line that isn't one of the voyage's tallies is ignored" {

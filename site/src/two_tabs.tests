@@ -1,4 +1,5 @@
-// A tab can write before it has heard of another's change to the same voyage.
+// Tabs on the same voyage share its sheet, even if one writes before it has heard of another's
+// change.
 import test_tabs { BrowserTab, open_tab }
 import ./helpers/names { first_box, missing_total, second_box, third_box }
 import ./helpers/playing { clear_sheet, grid, outlast_double_click, type_in }
@@ -79,4 +80,14 @@ test "a tab that's behind can't replace a sheet that it hasn't shown, and catche
   each(behind.click("Undo"), behind.click("Redo"), clear_sheet(behind))
   expect save_of(behind) == save_of(ahead) and grid(behind, 2) == grid(ahead, 2)
   expect behind.is_disabled("Undo") and behind.is_disabled("Redo")
+}
+
+test "two tabs share one sheet, and neither can undo the other's work" {
+  (one, other) = (open_tab("/"), open_tab("/"))
+  type_in(one, first_box, "3")
+  type_in(other, "Redstarts on the cargo on Monday", "2")
+  type_in(one, "Redstarts on the crane on Monday", "1")
+  one.click("Undo")
+  expect one.is_disabled("Undo")
+  expect grid(one, 1) == ["3 . 4 .", "4 2 . 9", "7 . . ."] and grid(other, 1) == grid(one, 1)
 }

@@ -5,6 +5,9 @@ pub const first_box = "Yellow warblers in the rigging on Monday"
 pub const second_box = "Redstarts on the cargo on Monday"
 pub const third_box = "Redstarts on the crane on Monday"
 
+// The tests finish the table with a 1 here.
+pub const last_box = "Redstarts on the crane on Tuesday"
+
 pub const missing_total = "Birds on the crane on Monday"
 
 // The lookout counted 7 and 3.

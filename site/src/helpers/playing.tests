@@ -96,3 +96,16 @@ pub fn finish_by_hints(tab: BrowserTab) {
     tab.press_in(css(".hint .primary"), "enter")
   }
 }
+
+// Leaves only `last_box` blank on Harbor 1. These were worked out by hand from its tallies.
+pub fn enter_all_but_last(tab: BrowserTab) {
+  type_in(tab, "Yellow warblers in the rigging on Monday", "3")
+  type_in(tab, "Yellow warblers on the cargo on Monday", "4")
+  type_in(tab, "Redstarts on the cargo on Monday", "2")
+  type_in(tab, "Redstarts on the crane on Monday", "3")
+  type_in(tab, "Yellow warblers in the rigging on Tuesday", "3")
+  type_in(tab, "Yellow warblers on the cargo on Tuesday", "2")
+  type_in(tab, "Yellow warblers on the crane on Tuesday", "1")
+  type_in(tab, "Redstarts in the rigging on Tuesday", "0")
+  type_in(tab, "Redstarts on the cargo on Tuesday", "1")
+}

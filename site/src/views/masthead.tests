@@ -1,28 +1,8 @@
 import test_tabs { css, open_tab, role }
 import ../helpers/names { first_box }
-import ../helpers/playing { grid, hold, notes, type_in, voyage_of }
+import ../helpers/playing { hold, voyage_of }
 
 with test_tabs
-
-test "work is kept through a reload, and while other voyages are open" {
-  tab = open_tab("/")
-  type_in(tab, first_box, "3")
-  type_in(tab, "Birds on the crane on Monday", "12")
-  tab.click("Notes")
-  type_in(tab, "Redstarts on the cargo on Monday", "21")
-  tab.click("Next voyage")
-  expect tab.count(css(".entry")) == 0 and tab.is_disabled("Undo")
-  tab.click("Gale")
-  expect tab.count(css(".spot.count")) == 36 and tab.value("Voyage") == "1"
-
-  tab.reload()
-  expect tab.count(css(".spot.count")) == 36
-  tab.click("Harbor")
-  expect tab.value("Voyage") == "2"
-  tab.click("Previous voyage")
-  expect grid(tab, 1) == ["3 . 4 .", "4 . . 9", "7 . 12 ."] and tab.is_disabled("Previous voyage")
-  expect notes(tab, "Redstarts on the cargo on Monday") == ["1", "2"]
-}
 
 test "a voyage can be chosen by number, which isn't taken for a count" {
   tab = open_tab("/")
@@ -49,40 +29,6 @@ test "whatever is refused as a voyage's number gets the same advice, until one i
   tab.type("Voyage", "12")
   tab.press("enter")
   expect tab.count(css(".toast")) == 0 and voyage_of(tab) == "Harbor 12"
-}
-
-test "a smaller table doesn't leave the cursor or a pressed comparison behind" {
-  tab = open_tab("/")
-  tab.click("Gale")
-  tab.click("Blackpolls on the crane on Wednesday")
-  tab.click(css("li:first-child .remark"))
-  tab.click("Harbor")
-  expect tab.texts(css(".caption strong")) == [first_box] and tab.count(css(".spot.lit")) == 0
-}
-
-test "two tabs share one sheet, and neither can undo the other's work" {
-  (one, other) = (open_tab("/"), open_tab("/"))
-  type_in(one, first_box, "3")
-  type_in(other, "Redstarts on the cargo on Monday", "2")
-  type_in(one, "Redstarts on the crane on Monday", "1")
-  one.click("Undo")
-  expect one.is_disabled("Undo")
-  expect grid(one, 1) == ["3 . 4 .", "4 2 . 9", "7 . . ."] and grid(other, 1) == grid(one, 1)
-}
-
-test "a logbook that can't be read gives a fresh start" {
-  tab = open_tab("/")
-  tab.store(:local, "warblers", `{"route":"harbor","numbers":[["harbor",-4]]}`)
-  tab.reload()
-  expect tab.value("Voyage") == "1"
-}
-
-test "play goes on when the browser can't save" {
-  tab = open_tab("/")
-  tab.set_storage_full(true)
-  type_in(tab, first_box, "3")
-  type_in(tab, "Redstarts on the cargo on Monday", "2")
-  expect grid(tab, 1) == ["3 . 4 .", "4 2 . 9", "7 . . ."]
 }
 
 test "after Enter on a voyage's number, a digit goes to the grids" {

@@ -1,5 +1,5 @@
 import test_tabs { BrowserTab, css, open_tab }
-import ../helpers/playing { go_to_voyage, grid, type_in }
+import ../helpers/playing { grid, type_in }
 
 with test_tabs
 
@@ -38,12 +38,4 @@ test "a missing total adds up the player's counts, but never replaces a jotting"
   expect grid(tab, 1) == ["1 . 4 .", "4 . 2 9", "7 . 12 ."]
   type_in(tab, "Yellow warblers on the cargo on Monday", "3")
   expect grid(tab, 1) == ["1 3 4 8", "4 . 2 9", "7 . 12 ."]
-}
-
-test "a missing total of over a hundred birds can be jotted" {
-  tab = open_tab("/")
-  go_to_voyage(tab, "Gale", "116")
-  type_in(tab, "Birds aboard over all days", "102")
-  tab.reload()
-  expect tab.texts(css(".jotting")) == ["102"]
 }

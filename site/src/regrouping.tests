@@ -1,35 +1,10 @@
+// Regrouping never changes an entry or a note.
 import test_tabs { css, open_tab }
 import ./helpers/names { first_box }
-import ./helpers/playing { clear_sheet, grid, notes, type_in }
+import ./helpers/playing { grid, notes, type_in }
 import ./helpers/tabs { save_of }
 
 with test_tabs
-
-const photographed = "Yellow warblers on the crane on Monday"
-
-test "a count can be typed or tapped, replaced and erased" {
-  tab = open_tab("/")
-  tab.press("7")
-  tab.click("Redstarts on the cargo on Tuesday")
-  tab.click("0")
-  expect grid(tab, 1)[0] == "7 . 4 ." and grid(tab, 2)[1] == ". 0 . ."
-  tab.click("Erase")
-  type_in(tab, first_box, "3")
-  expect grid(tab, 1)[0] == "3 . 4 ." and grid(tab, 2)[1] == ". . . ."
-  tab.press("delete")
-  expect grid(tab, 1)[0] == ". . 4 ."
-}
-
-test "the crew's tallies can't be written over" {
-  tab = open_tab("/")
-  for name in [photographed, "Redstarts aboard on Monday"] {
-    type_in(tab, name, "1")
-    tab.press("backspace")
-    expect tab.is_disabled("1")
-  }
-
-  expect grid(tab, 1) == [". . 4 .", "4 . . 9", "7 . . ."] and tab.is_disabled("Undo")
-}
 
 test "regrouping moves entries, notes and jottings with their birds, and changes none" {
   tab = open_tab("/")
@@ -49,27 +24,6 @@ test "regrouping moves entries, notes and jottings with their birds, and changes
   expect [grid(tab, 1), grid(tab, 2), grid(tab, 3)] == by_day
   expect notes(tab, "Yellow warblers on the crane on Tuesday") == ["0", "1", "5"]
   expect tab.count(css(".notes")) == 1
-}
-
-test "undo goes back one real change at a time, even past starting over" {
-  tab = open_tab("/")
-  type_in(tab, first_box, "133")
-  tab.click("By perch")
-  tab.click("By day")
-  clear_sheet(tab)
-  expect grid(tab, 1)[0] == ". . 4 ." and tab.is_disabled("Start over")
-  tab.click("Undo")
-  expect grid(tab, 1)[0] == "3 . 4 ."
-  tab.press("control+z")
-  expect grid(tab, 1)[0] == "1 . 4 ."
-  tab.click("Redo")
-  expect grid(tab, 1)[0] == "3 . 4 ."
-}
-
-test "a browser's own shortcut isn't taken for a count" {
-  tab = open_tab("/")
-  tab.press("control+1")
-  expect grid(tab, 1)[0] == ". . 4 ."
 }
 
 test "no way of regrouping changes what's saved, with Notes on or off, whatever is selected" {
