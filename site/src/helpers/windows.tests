@@ -15,7 +15,8 @@ pub fn open_on(screen: Screen, browser: Str = "tab") -> BrowserTab {
 // Something matches the target, and all that does is between the window's top and its bottom.
 pub fn is_in_window(tab: BrowserTab, target: Str, height: Int) -> Bool {
   boxes = tab.bounding_boxes(target)
-  not boxes.is_empty() and boxes.all(box => box.y >= -0.5 and box.y + box.height <= F64(height) + 0.5)
+  not boxes.is_empty()
+    and boxes.all(box => box.y >= -0.5 and box.y + box.height <= F64(height) + 0.5)
 }
 
 pub fn is_clear_of(tab: BrowserTab, target: Str, cover: Str) -> Bool {

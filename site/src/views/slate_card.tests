@@ -1,6 +1,8 @@
 import test_tabs { BrowserTab, css, open_tab }
 import ../helpers/names { first_box, monday_rigging, more_yellow, tuesday_rigging }
-import ../helpers/playing { add, add_second_sum, feet, grid, notes, start_long_sum, subtract, type_in }
+import ../helpers/playing {
+  add, add_second_sum, feet, grid, notes, start_long_sum, subtract, type_in,
+}
 import ../helpers/tabs { work_unheard }
 
 with test_tabs
