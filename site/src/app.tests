@@ -1,6 +1,22 @@
 import test_tabs { css, open_tab, wait }
+import ./helpers/playing { grid, outlast_double_click, type_in }
 
 with test_tabs
+
+test "README.md's example plays as it's shown" {
+  tab = open_tab("/")
+  expect grid(tab, 1) == [". . 4 .", "4 . . 9", "7 . . ."] and grid(tab, 3)[0] == ". . 5 ."
+  tab.press("3")
+  type_in(tab, "Yellow warblers on the crane on Tuesday", "1")
+  tab.press("f")
+  expect tab.is_visible("Filled 1 box.") and grid(tab, 2) == [". . 1 .", ". . 1 .", "3 3 2 ."]
+  tab.press("h")
+  expect tab.texts(css(".hint li")) == ["Bosun: Redstarts on the crane over all days: 4."]
+  tab.click("Show the working")
+  outlast_double_click()
+  tab.click("Enter 3")
+  expect tab.is_visible("6 of 12 counts settled")
+}
 
 test "the guide shows until a hint takes its place, and Escape brings it back" {
   tab = open_tab("/")
